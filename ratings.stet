@@ -6,10 +6,13 @@ must be proved
 must not panic
 
 import ./exact
+import ./parts
 
 pub type Millionths = exact.Millionths
 pub type Points = exact.Points
 pub type ExactPoints = exact.ExactPoints
+pub type Weight = parts.Weight
+pub type Part = parts.Part
 
 // Reads a number such as "87.25". Returns none if it isn't a number, is negative or too large, or
 // would have to be rounded to fit in six places.

@@ -2,7 +2,9 @@
 
 part proofs/multiples
 
-import ./exact { Points }
+import u128
+import ./exact { ExactPoints, Points }
+import ./problem { Problem }
 
 // A part's share of the rating, from 0 to 1. A third is `Weight(1, 3)`, and 30% `Weight(30, 100)`.
 pub data Weight { numerator: Int, denominator: Int } where is_share(numerator, denominator)
@@ -23,6 +25,53 @@ pub fn Weight.new(numerator: Int, denominator: Int) -> Weight {
 // Returns none unless the fraction is from 0 to 1, with a positive denominator.
 pub fn Weight.of(numerator: Int, denominator: Int) -> Weight? {
   if is_share(numerator, denominator) { Weight { numerator, denominator } } else { none }
+}
+
+// The weight, as a numerator over a multiple of its own denominator.
+pub spec fn Weight.over(self, common: Int) -> Int { @numerator * (common / @denominator) }
+
+// The sum of the weights, as a numerator over a common denominator.
+pub spec fn total_weight(parts: [Part], common: Int) -> Int {
+  parts.sum(part => part.weight.over(common))
+}
+
+// The sum of each score times its weight, in millionths, as a numerator over a common denominator.
+pub spec fn total_score(parts: [Part], common: Int) -> Int {
+  parts.sum(part => part.score.units * part.weight.over(common))
+}
+
+// Returns the sum of each score times its weight. Weights that don't add up to 1 are refused, since
+// a part that was left out or listed twice would otherwise give a plausible but wrong rating.
+pub fn weighted_sum(parts: [Part]) -> ExactPoints fails Problem {
+  claim if common_denominator(parts) is some(common) {
+    if total_weight(parts, common) < common {
+      fails :weights_below_one
+    } else if total_weight(parts, common) > common {
+      fails :weights_above_one
+    } else {
+      succeeds and result.is_quotient(total_score(parts, common), common)
+    }
+  } else {
+    fails :denominator_too_large
+  }
+
+  common = common_denominator(parts) else fail :denominator_too_large
+  var weight = 0, total = u128.zero
+  for at, part in parts {
+    invariant 0 <= weight <= common and weight == total_weight(parts[..at], common)
+    invariant total.value() == total_score(parts[..at], common)
+    invariant total.value() <= Int.max_value() * weight
+
+    share = part.weight.numerator * (common / part.weight.denominator)
+    if share > common - weight { fail :weights_above_one }
+    weight += share
+
+    // The scores and the sum of the shares each fit in 63 bits, so the total fits in 126.
+    total = total.checked_add(u128.mul_wide(u64(part.score.units), u64(share))) else never
+  }
+
+  if weight < common { fail :weights_below_one }
+  exact.quotient(total, common)
 }
 
 pub spec fn is_common_denominator(parts: [Part], denominator: Int) -> Bool {

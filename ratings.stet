@@ -7,12 +7,14 @@ must not panic
 
 import ./exact
 import ./parts
+import ./problem
 
 pub type Millionths = exact.Millionths
 pub type Points = exact.Points
 pub type ExactPoints = exact.ExactPoints
 pub type Weight = parts.Weight
 pub type Part = parts.Part
+pub type Problem = problem.Problem
 
 // Reads a number such as "87.25". Returns none if it isn't a number, is negative or too large, or
 // would have to be rounded to fit in six places.

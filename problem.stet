@@ -1,0 +1,13 @@
+// Why a rating was refused.
+
+pub type Problem = weights_below_one | weights_above_one | denominator_too_large
+
+pub Problem is Shown {
+  fn text(self) -> Text {
+    match self {
+      :weights_below_one => "the weights add up to less than 1"
+      :weights_above_one => "the weights add up to more than 1"
+      :denominator_too_large => "the weights have no common denominator below 2^63"
+    }
+  }
+}

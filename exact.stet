@@ -40,6 +40,26 @@ pub fn ExactPoints.of(points: Points) -> ExactPoints {
   ExactPoints { truncated: points, remainder: 0, divisor: 1 }
 }
 
+// The sum mustn't be more than the largest Points.
+internal fn ExactPoints.plus(self, points: Points) -> ExactPoints {
+  proved require @truncated.units + points.units <= Int.max_value()
+
+  ExactPoints { ..self, truncated: @truncated + points }
+}
+
+// Returns how far the amount is below `limit`, or 0 if it isn't below it.
+internal fn ExactPoints.distance_below(self, limit: Points) -> ExactPoints {
+  claim result.is_quotient(max(limit.units * @divisor - @dividend(), 0), @divisor)
+
+  if @truncated >= limit { return ExactPoints.of(0) }
+  if @remainder == 0 { return ExactPoints.of(limit - @truncated) }
+  ExactPoints {
+    truncated: limit - @truncated - 0.000001,
+    remainder: @divisor - @remainder,
+    divisor: @divisor,
+  }
+}
+
 // Returns `millionths / divisor`, which mustn't be more than the largest Points.
 pub fn quotient(millionths: U128, divisor: Int) -> ExactPoints {
   proved require divisor >= 1 and millionths.value() <= Int.max_value() * divisor

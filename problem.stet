@@ -1,6 +1,10 @@
 // Why a rating was refused.
 
-pub type Problem = weights_below_one | weights_above_one | denominator_too_large
+pub type Problem =
+  | weights_below_one
+  | weights_above_one
+  | denominator_too_large
+  | ceiling_needs_rounding
 
 pub Problem is Shown {
   fn text(self) -> Text {
@@ -8,6 +12,7 @@ pub Problem is Shown {
       :weights_below_one => "the weights add up to less than 1"
       :weights_above_one => "the weights add up to more than 1"
       :denominator_too_large => "the weights have no common denominator below 2^63"
+      :ceiling_needs_rounding => "the ceiling has more decimal places than the rounding rule keeps"
     }
   }
 }

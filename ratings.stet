@@ -1,4 +1,5 @@
-// Combines weighted exam parts into a rating, exactly.
+// Combines weighted exam parts in exact fixed point. Preference points are added only when the
+// unaugmented rating already passes, and only the final rating is rounded.
 
 pub module
 
@@ -6,18 +7,76 @@ must be proved
 must not panic
 
 import ./exact
-import ./parts
+import ./parts as exam
 import ./problem
 import ./rounding
 
 pub type Millionths = exact.Millionths
 pub type Points = exact.Points
 pub type ExactPoints = exact.ExactPoints
-pub type Weight = parts.Weight
-pub type Part = parts.Part
+pub type Weight = exam.Weight
+pub type Part = exam.Part
 pub type Places = rounding.Places
 pub type Rounding = rounding.Rounding
 pub type Problem = problem.Problem
+
+// What's the same for every candidate who sits an exam.
+pub data Rules { passing_mark: Points, ceiling: Points, rounding: Rounding }
+
+pub data Rating {
+  // The weighted sum of the scores. It's neither rounded nor held to the ceiling.
+  unaugmented: ExactPoints,
+  passed: Bool,
+  // As many of the preference points as fit under the ceiling, or 0 for a candidate who failed.
+  points_applied: ExactPoints,
+  // The final rating, with the points applied, held to the ceiling and then rounded.
+  augmented: Points,
+}
+
+// Rates one candidate. `preference` is what they're entitled to if they pass, which may be 0.
+pub fn rate(parts: [Part], preference: Points, rules: Rules) -> Rating fails Problem {
+  // It refuses only a ceiling that needs rounding, and the weights that `weighted_sum` refuses.
+  claim if rules.ceiling.units % rules.rounding.step() != 0 {
+    fails :ceiling_needs_rounding
+  } else if exam.weighted_sum(parts) fails refusal {
+    fails refusal
+  } else {
+    succeeds and result.unaugmented == exam.weighted_sum(parts)
+  }
+
+  claim if succeeds { result.follows(preference, rules) }
+  claim if succeeds { result.augmented <= rules.ceiling }
+
+  // A ceiling such as 99.95, with one place kept, would be passed by rounding up to 100.
+  if rules.ceiling.units % rules.rounding.step() != 0 { fail :ceiling_needs_rounding }
+
+  unaugmented = exam.weighted_sum(parts)
+
+  // Points are whole millionths, so the remainder can't change a >= against them.
+  passed = unaugmented.truncated >= rules.passing_mark
+  earned: Points = if passed { preference } else { 0 }
+  (points_applied, total) = if unaugmented.truncated >= rules.ceiling - earned {
+    (unaugmented.distance_below(rules.ceiling), ExactPoints.of(rules.ceiling))
+  } else {
+    (ExactPoints.of(earned), unaugmented.plus(earned))
+  }
+
+  augmented = rounding.round(total, rules.rounding, rules.ceiling)
+  Rating { unaugmented, passed, points_applied, augmented }
+}
+
+// Whether the rest of a rating follows from the unaugmented one, in exact arithmetic.
+pub spec fn Rating.follows(self, preference: Points, rules: Rules) -> Bool {
+  // Each amount below is in millionths times `divisor`, which makes it a whole number.
+  divisor = @unaugmented.divisor
+  unaugmented = @unaugmented.dividend()
+  earned = if @passed { preference.units * divisor } else { 0 }
+  total = min(unaugmented + earned, rules.ceiling.units * divisor)
+
+  @passed == (unaugmented >= rules.passing_mark.units * divisor)
+    and @points_applied.is_quotient(max(total - unaugmented, 0), divisor)
+    and rules.rounding.gives(@augmented, total, divisor)
+}
 
 // Reads a number such as "87.25". Returns none if it isn't a number, is negative or too large, or
 // would have to be rounded to fit in six places.

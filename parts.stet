@@ -56,6 +56,19 @@ pub fn weighted_sum(parts: [Part]) -> ExactPoints fails Problem {
   }
 
   common = common_denominator(parts) else fail :denominator_too_large
+  exact.quotient(add_scores(parts, common), common)
+}
+
+fn add_scores(parts: [Part], common: Int) -> u128.U128 fails Problem {
+  proved require is_common_denominator(parts, common)
+  claim if total_weight(parts, common) < common {
+    fails :weights_below_one
+  } else if total_weight(parts, common) > common {
+    fails :weights_above_one
+  } else {
+    succeeds and result.value() == total_score(parts, common) <= Int.max_value() * common
+  }
+
   var weight = 0, total = u128.zero
   for at, part in parts {
     invariant 0 <= weight <= common and weight == total_weight(parts[..at], common)
@@ -71,7 +84,7 @@ pub fn weighted_sum(parts: [Part]) -> ExactPoints fails Problem {
   }
 
   if weight < common { fail :weights_below_one }
-  exact.quotient(total, common)
+  total
 }
 
 pub spec fn is_common_denominator(parts: [Part], denominator: Int) -> Bool {

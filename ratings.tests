@@ -76,3 +76,16 @@ test "the largest numbers don't overflow" {
   rules = Rules { passing_mark: 0, ceiling: top, rounding: rounding_rule }
   expect rate(equal_parts([top, top, top - 0.000001]), top, rules).augmented == top
 }
+
+test "the order of the parts changes nothing" {
+  listed = [
+    Part { score: 91.5, weight: Weight(1, 6) },
+    Part { score: 64.25, weight: Weight(3, 10) },
+    Part { score: 77.777777, weight: Weight(8, 15) },
+  ]
+
+  var shuffled = copy listed
+  shuffled.swap(0, each(0..3))
+  shuffled.swap(1, each(1..3))
+  expect rate(shuffled, 5, usual) == rate(listed, 5, usual)
+}

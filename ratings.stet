@@ -70,12 +70,18 @@ pub spec fn Rating.follows(self, preference: Points, rules: Rules) -> Bool {
   // Each amount below is in millionths times `divisor`, which makes it a whole number.
   divisor = @unaugmented.divisor
   unaugmented = @unaugmented.dividend()
-  earned = if @passed { preference.units * divisor } else { 0 }
-  total = min(unaugmented + earned, rules.ceiling.units * divisor)
+  total = @total(preference, rules)
 
   @passed == (unaugmented >= rules.passing_mark.units * divisor)
     and @points_applied.is_quotient(max(total - unaugmented, 0), divisor)
     and rules.rounding.gives(@augmented, total, divisor)
+}
+
+// The final rating before it's rounded, in millionths times the unaugmented rating's divisor.
+pub spec fn Rating.total(self, preference: Points, rules: Rules) -> Int {
+  divisor = @unaugmented.divisor
+  earned = if @passed { preference.units * divisor } else { 0 }
+  min(@unaugmented.dividend() + earned, rules.ceiling.units * divisor)
 }
 
 // Reads a number such as "87.25". Returns none if it isn't a number, is negative or too large, or

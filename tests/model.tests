@@ -1,0 +1,109 @@
+// Compares the package with the spec's words, worked in schoolbook fractions of any size.
+
+import big { Integer }
+import ratings { ExactPoints, Part, Points, Rounding, Rules, Weight }
+
+// A number of points. The denominator is positive, and nothing is ever reduced.
+data Fraction { numerator: Integer, denominator: Integer }
+
+fn fraction(numerator: Int, denominator: Int) -> Fraction {
+  Fraction { numerator: Integer.from_int(numerator), denominator: Integer.from_int(denominator) }
+}
+
+fn of_points(points: Points) -> Fraction { fraction(points.units, 1_000_000) }
+
+fn Fraction.plus(self, other: Fraction) -> Fraction {
+  Fraction {
+    numerator: @numerator.mul(other.denominator).add(other.numerator.mul(@denominator)),
+    denominator: @denominator.mul(other.denominator),
+  }
+}
+
+fn Fraction.times(self, other: Fraction) -> Fraction {
+  Fraction {
+    numerator: @numerator.mul(other.numerator),
+    denominator: @denominator.mul(other.denominator),
+  }
+}
+
+fn Fraction.minus(self, other: Fraction) -> Fraction { @plus(other.times(fraction(-1, 1))) }
+fn Fraction.is_below(self, other: Fraction) -> Bool { @minus(other).numerator.negative }
+
+fn Fraction.rounded(self, rule: Rounding) -> Fraction {
+  scale = Integer.from_int(10).pow(rule.places)
+  steps = @numerator.mul(scale).div_rounded(@denominator, rule.mode) else panic("it's positive")
+  Fraction { numerator: steps, denominator: scale }
+}
+
+// Whether the amount has this value, and is in lowest terms.
+fn Fraction.matches(self, amount: ExactPoints) -> Bool {
+  rest = fraction(amount.remainder, amount.divisor).times(fraction(1, 1_000_000))
+  @minus(of_points(amount.truncated).plus(rest)).numerator.is_zero()
+    and amount.remainder.gcd(amount.divisor) == 1
+}
+
+fn expect_model(parts: [Part], preference: Points, rules: Rules) {
+  var unaugmented = fraction(0, 1)
+  for part in parts {
+    weight = fraction(part.weight.numerator, part.weight.denominator)
+    unaugmented = unaugmented.plus(of_points(part.score).times(weight))
+  }
+
+  passed = not unaugmented.is_below(of_points(rules.passing_mark))
+  var total = unaugmented
+  if passed { total = total.plus(of_points(preference)) }
+  if of_points(rules.ceiling).is_below(total) { total = of_points(rules.ceiling) }
+  applied = if unaugmented.is_below(total) { total.minus(unaugmented) } else { fraction(0, 1) }
+
+  rating = ratings.rate(parts, preference, rules)
+  expect unaugmented.matches(rating.unaugmented)
+  expect rating.passed == passed
+  expect applied.matches(rating.points_applied)
+  expect total.rounded(rules.rounding).matches(ExactPoints.of(rating.augmented))
+  expect ratings.rate(parts.reversed(), preference, rules) == rating
+}
+
+// Gives each score its share of the whole, in lowest terms so that the denominators differ.
+fn exam(scores_and_shares: [(Points, Int)]) -> List<Part> {
+  whole = scores_and_shares.sum(((_, share)) => share)
+  scores_and_shares.map(((score, share)) => {
+    common = share.gcd(whole)
+    Part { score, weight: Weight(share / common, whole / common) }
+  })
+}
+
+type Quarters = Int where 0 <= it <= 24
+type SmallShare = Int where 1 <= it <= 5
+
+fn quarters(count: Quarters) -> Points { Points.units(count * 250_000) }
+
+// With so few values, a rating often lands on the mark, the ceiling or a tie.
+test "small exams match the model" (
+  first: (Quarters, SmallShare),
+  others: List<(Quarters, SmallShare)>,
+  preference: Quarters,
+  mark: Quarters,
+  rounding: Rounding,
+) {
+  parts = exam(([first] + others).map(((score, share)) => (quarters(score), Int(share))))
+  rules = Rules { passing_mark: quarters(mark), ceiling: 5, rounding }
+  expect_model(parts, quarters(preference), rules)
+}
+
+// Three of these add up to nearly the largest denominator.
+type LargeShare = Int where 1 <= it <= 3_074_457_345_618_258_602
+
+test "huge scores and denominators match the model" (
+  drawn: [(Points, LargeShare); 3],
+  preference: Points,
+  rules: Rules,
+) {
+  parts = exam(drawn.map(((score, share)) => (score, Int(share))))
+  ceiling =
+    Points.units(rules.ceiling.units - rules.ceiling.units % 10.pow(6 - rules.rounding.places))
+  if ceiling != rules.ceiling {
+    expect ratings.rate(parts, preference, rules) fails :ceiling_needs_rounding
+  }
+
+  expect_model(parts, preference, Rules { ..rules, ceiling })
+}

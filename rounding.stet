@@ -14,6 +14,15 @@ pub fn Rounding.step(self) -> Int {
   [1_000_000, 100_000, 10_000, 1_000, 100, 10, 1][@places]
 }
 
+// Prints a rating with this rule's number of places, as in "88.30". It never rounds, so a number
+// that has more places than that keeps them.
+pub fn Rounding.format(self, rating: Points) -> Text {
+  shortest = "{rating}".without_trailing_zeros()
+  (whole, fraction) = shortest.cut('.')
+  digits = (fraction else "").pad_end(@places, '0')
+  if digits.is_empty() { whole } else { "{whole}.{digits}" }
+}
+
 // Whether `rounded` is what this rule makes of `dividend / divisor` millionths, which isn't
 // negative. Only one value fits.
 pub spec fn Rounding.gives(self, rounded: Points, dividend: Int, divisor: Int) -> Bool {

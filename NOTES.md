@@ -14,3 +14,10 @@ SPEC.md leaves these open. Each has the answer that the package gives today.
 4. Nobody's final rating is above the ceiling.
 5. The order in which the parts are listed changes nothing.
 6. Preference points never lower my rating.
+
+## Other rules
+- An unaugmented rating above the ceiling is reported as it is. The final rating is the ceiling, and no points are applied.
+- A candidate who fails still gets a final rating, rounded and held to the ceiling like any other.
+- A passing mark may be above the ceiling, or have more places than the rounding rule keeps.
+- A part may have a weight of 0.
+- If several refusals apply, the ceiling's comes first, then the denominators', then the weights' sum.

@@ -46,6 +46,8 @@ pub fn rate(parts: [Part], preference: Points, rules: Rules) -> Rating fails Pro
 
   claim if succeeds { result.follows(preference, rules) }
   claim if succeeds { result.augmented <= rules.ceiling }
+  claim never panics
+  claim terminates
 
   // A ceiling such as 99.95, with one place kept, would be passed by rounding up to 100.
   if rules.ceiling.units % rules.rounding.step() != 0 { fail :ceiling_needs_rounding }

@@ -72,6 +72,8 @@ fn add_scores(parts: [Part], common: Int) -> u128.U128 fails Problem {
   var weight = 0, total = u128.zero
   for at, part in parts {
     invariant 0 <= weight <= common and weight == total_weight(parts[..at], common)
+
+    // The running total is exact at every step.
     invariant total.value() == total_score(parts[..at], common)
     invariant total.value() <= Int.max_value() * weight
 
@@ -99,17 +101,12 @@ pub fn common_denominator(parts: [Part]) -> Int? {
   }
 
   var least = 1
-  for at, part in parts {
-    invariant is_common_denominator(parts[..at], least)
+  for part in parts {
     invariant every other: Int {
       if is_common_denominator(parts, other) { other % least == 0 }
     }
 
-    spec before = least
     least = try least_common_multiple(least, part.weight.denominator)
-    prove every done in parts[..at] { least % done.weight.denominator == 0 } by {
-      multiple_of_multiple(least, before, done.weight.denominator)
-    }
   }
 
   least
@@ -126,7 +123,6 @@ fn least_common_multiple(a: Int, b: Int) -> Int? {
   }
 
   common = a.gcd(b)
-  proof lcm_is_common_multiple(a, b, common)
   prove every other: Int {
     if other >= 1 and other % a == 0 and other % b == 0 {
       other % (a / common * b) == 0 and a / common * b <= other

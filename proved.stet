@@ -55,7 +55,6 @@ proof fn sum_ignores_order(a: [Part], b: [Part]) {
 
   denominator_ignores_order(a, b)
   if parts.common_denominator(a) is some(common) {
-    permutation_sum(a, b, part => part.weight.over(common))
     permutation_sum(a, b, part => part.score.units * part.weight.over(common))
   }
 }
@@ -79,10 +78,5 @@ proof fn rounding_keeps_order(
   require divisor >= 1, low <= high, rule.gives(a, low, divisor), rule.gives(b, high, divisor)
   claim a <= b
 
-  if a > b {
-    prove a.units >= b.units + rule.step() by { cases rule.places }
-    mul_monotonic(b.units + rule.step(), a.units, divisor)
-    prove a.units == b.units + rule.step()
-    prove a.units / rule.step() == b.units / rule.step() + 1 by { cases rule.places }
-  }
+  if a > b { prove a.units / rule.step() == b.units / rule.step() + 1 }
 }

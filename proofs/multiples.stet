@@ -5,32 +5,6 @@ part of parts
 proof fn product_is_multiple(factor: Int, n: Int) {
   require factor >= 0, n >= 1
   claim factor * n % n == 0
-
-  division_is_unique(factor * n, n, factor, 0)
-}
-
-proof fn cancel_factor(a: Int, b: Int, factor: Int) {
-  require factor >= 1, a * factor == b * factor
-  claim a == b
-}
-
-proof fn multiple_of_multiple(large: Int, middle: Int, small: Int) {
-  require large >= 1, middle >= 1, small >= 1, large % middle == 0, middle % small == 0
-  claim large % small == 0
-
-  prove large == large / middle * (middle / small) * small
-
-  product_is_multiple(large / middle * (middle / small), small)
-}
-
-proof fn lcm_is_common_multiple(a: Int, b: Int, common: Int) {
-  require a >= 1, b >= 1, common >= 1, a % common == 0, b % common == 0
-  claim a / common * b >= 1 and a / common * b % a == 0 and a / common * b % b == 0
-
-  prove a / common * b == b / common * a
-
-  product_is_multiple(a / common, b)
-  product_is_multiple(b / common, a)
 }
 
 // Euclid's algorithm. It returns a common divisor of `a` and `b`, and the x and y that write it as
@@ -57,9 +31,7 @@ proof fn lcm_divides_common_multiple(a: Int, b: Int, multiple: Int) {
   spec common = a.gcd(b)
   prove common % divisor == 0
   spec times = (x * (multiple / b) + y * (multiple / a)) * (common / divisor)
-  prove multiple * divisor == (x * (multiple / b) + y * (multiple / a)) * a * b
   prove multiple * common == times * a * b
   multiply_both_sides(a, a / common * common, times * b)
-  cancel_factor(multiple, times * (a / common * b), common)
   division_is_unique(multiple, a / common * b, times, 0)
 }

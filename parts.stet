@@ -12,18 +12,27 @@ pub data Weight { numerator: Int, denominator: Int } where is_share(numerator, d
 pub data Part { score: Points, weight: Weight }
 
 fn is_share(numerator: Int, denominator: Int) -> Bool {
+  // Every claim about a Weight covers just the fractions that this lets in.
+  claim result == (denominator > 0 and numerator >= 0 and numerator <= denominator)
+
   denominator >= 1 and 0 <= numerator <= denominator
 }
 
 // For a weight that's written in the source. Use `of` for one that comes from input.
 pub fn Weight.new(numerator: Int, denominator: Int) -> Weight {
   require is_share(numerator, denominator)
+  claim result.numerator == numerator and result.denominator == denominator
 
   Weight { numerator, denominator }
 }
 
 // Returns none unless the fraction is from 0 to 1, with a positive denominator.
 pub fn Weight.of(numerator: Int, denominator: Int) -> Weight? {
+  claim (result is none) == (denominator <= 0 or numerator < 0 or numerator > denominator)
+  claim if result is some(weight) {
+    weight.numerator == numerator and weight.denominator == denominator
+  }
+
   if is_share(numerator, denominator) { Weight { numerator, denominator } } else { none }
 }
 

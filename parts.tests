@@ -1,3 +1,6 @@
+import sim
+import tasks
+
 fn weighted_by(denominators: [Int]) -> List<Part> {
   denominators.map(denominator => Part { score: 0, weight: Weight(1, denominator) })
 }
@@ -7,6 +10,19 @@ test "a weight is a fraction from 0 to 1" {
   expect Weight.of(each(0, 7), 7) is not none
   expect Weight.of(each(-1, 8), 7) is none
   expect Weight.of(each(-1, 0, 1), each(0, -1)) is none
+}
+
+test "a weight may have any denominator, and is kept as it's written" {
+  denominator = each(1, 1001, 10_000, 1 << 32, Int.max_value())
+  numerator = each(0, denominator / 3, denominator)
+  expect Weight.of(numerator, denominator) == Weight { numerator, denominator }
+  expect Weight(numerator, denominator) == Weight { numerator, denominator }
+}
+
+test "a weight that's written in the source panics if it isn't from 0 to 1" {
+  (numerator, denominator) = each((-1, 3), (4, 3), (0, 0), (-1, -3))
+  sim.allow_panics(1)
+  expect tasks.isolated(() => Weight(numerator, denominator)) fails tasks.StopReport { .. }
 }
 
 test "the common denominator is the least one" {

@@ -20,4 +20,5 @@ SPEC.md leaves these open. Each has the answer that the package gives today.
 - A candidate who fails still gets a final rating, rounded and held to the ceiling like any other.
 - A passing mark may be above the ceiling, or have more places than the rounding rule keeps.
 - A part may have a weight of 0.
+- `read_points` takes a sign, an exponent of up to three digits, a point at either end and zeros past the sixth place, as in "+5", "1e2", ".5" and "87.2500000". It refuses anything else, including a comma or a space, so "87,5" is never read as 87 or 875.
 - If several refusals apply, the ceiling's comes first, then the denominators', then the weights' sum.

@@ -6,6 +6,7 @@ pub module
 must be proved
 must not panic
 
+import decimal
 import ./exact
 import ./parts as exam
 import ./problem
@@ -88,4 +89,21 @@ pub spec fn Rating.total(self, preference: Points, rules: Rules) -> Int {
 
 // Reads a number such as "87.25". Returns none if it isn't a number, is negative or too large, or
 // would have to be rounded to fit in six places.
-pub fn read_points(text: Str) -> Points? { Points.of(try Millionths.read(text)) }
+pub fn read_points(text: Str) -> Points? {
+  // The whole text goes to std's reader, which never rounds, and its answer comes back unchanged.
+  claim if decimal.read(text, 6) is some(millionths) and millionths >= 0 {
+    result is some(points) and points.units == millionths
+  } else {
+    result is none
+  }
+
+  // Any Points that's written out with its six places reads back.
+  claim every points: Points {
+    if text == fixed_point_text(points.units, 6) { result == points }
+  }
+
+  claim never panics
+  claim terminates
+
+  Points.of(try Millionths.read(text))
+}

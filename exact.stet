@@ -21,9 +21,51 @@ ExactPoints is Equal
 // rating that just fails can't look as if it passed.
 pub ExactPoints is Shown {
   fn text(self) -> Text {
-    digits = "{@truncated}"
-    if @remainder == 0 { digits.without_trailing_zeros() } else { "{digits}..." }
+    claim if @remainder == 0 {
+      result == in_full(@truncated, 0)
+    } else {
+      result == fixed_point_text(@truncated.units, 6) + "..."
+    }
+
+    claim never panics
+
+    if @remainder == 0 { format(@truncated, 0) } else { "{@truncated}..." }
   }
+}
+
+// The fewest places, from `least` up, that leave out no digit but a zero.
+pub spec fn places_needed(points: Points, least: Int) -> Int {
+  decreases 6 - least
+
+  if least >= 6 or points.units % pow10(6 - least) == 0 { return least }
+  places_needed(points, least + 1)
+}
+
+// The points in decimal, with `least` places, or more if it takes more to be exact.
+pub spec fn in_full(points: Points, least: Int) -> [u8] {
+  places = places_needed(points, least)
+  fixed_point_text(points.units / pow10(6 - places), places)
+}
+
+// Prints the points with at least `least` places. It only ever drops zeros.
+pub fn format(points: Points, least: Int) -> Text {
+  proved require 0 <= least <= 6
+  claim result == in_full(points, least)
+
+  whole = points.units / 1_000_000
+  var fraction = points.units % 1_000_000, places = 6
+  while places > least and fraction % 10 == 0 {
+    invariant least <= places <= 6 and fraction * pow10(6 - places) == points.units % 1_000_000
+    decreases places
+
+    fraction /= 10
+    places -= 1
+  }
+
+  prove places == places_needed(points, least) by { cases places }
+  prove points.units / pow10(6 - places) / pow10(places) == whole by { cases places }
+  prove points.units / pow10(6 - places) % pow10(places) == fraction by { cases places }
+  if places == 0 { "{whole}" } else { "{whole}.{fraction.zero_pad(places)}" }
 }
 
 // The amount in millionths is this number over `divisor`.

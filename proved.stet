@@ -48,6 +48,17 @@ pub proof fn a_pass_reads_as_one(exam: [Part], preference: Points, rules: Rules)
   }
 }
 
+// The final rating that a candidate is shown is the one that they got, to just the rule's places.
+pub proof fn a_rating_prints_as_it_is(exam: [Part], preference: Points, rules: Rules) {
+  spec rule = rules.rounding
+
+  claim if rate(exam, preference, rules) returns rating {
+    rating.augmented.units % rule.step() == 0
+      and rule.format(rating.augmented)
+        == fixed_point_text(rating.augmented.units / rule.step(), rule.places)
+  }
+}
+
 proof fn sum_ignores_order(a: [Part], b: [Part]) {
   require is_permutation(a, b)
   claim if parts.weighted_sum(a) returns sum { parts.weighted_sum(b) == sum }

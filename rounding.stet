@@ -17,10 +17,10 @@ pub fn Rounding.step(self) -> Int {
 // Prints a rating with this rule's number of places, as in "88.30". It never rounds, so a number
 // that has more places than that keeps them.
 pub fn Rounding.format(self, rating: Points) -> Text {
-  shortest = "{rating}".without_trailing_zeros()
-  (whole, fraction) = shortest.cut('.')
-  digits = (fraction else "").pad_end(@places, '0')
-  if digits.is_empty() { whole } else { "{whole}.{digits}" }
+  claim result == exact.in_full(rating, @places)
+  claim never panics
+
+  exact.format(rating, @places)
 }
 
 // Whether `rounded` is what this rule makes of `dividend / divisor` millionths, which isn't

@@ -1,9 +1,11 @@
 // Laws that compare two ratings, and harms that must never happen. This file is only for proofs.
 
+part proofs/laws
+
 must be proved
 
 import ./parts
-import ./ratings { Part, Points, Rounding, Rules, rate }
+import ./ratings { Part, Points, Rating, Rounding, Rules, rate }
 
 // Listing the parts in another order gives the same rating, or the same refusal.
 pub proof fn order_is_ignored(a: [Part], b: [Part], preference: Points, rules: Rules) {
@@ -38,6 +40,80 @@ pub proof fn points_never_hurt(exam: [Part], fewer: Points, more: Points, rules:
   }
 }
 
+// A rating is an average, so it's never below all of the scores, or above all of them. In
+// particular, the same score in every part is that rating, whatever the weights are.
+pub proof fn rating_is_among_the_scores(
+  exam: [Part],
+  lowest: Points,
+  highest: Points,
+  preference: Points,
+  rules: Rules,
+) {
+  require every part in exam { lowest <= part.score <= highest }
+  claim if rate(exam, preference, rules) returns rating {
+    lowest.units * rating.unaugmented.divisor
+      <= rating.unaugmented.dividend()
+      <= highest.units * rating.unaugmented.divisor
+  }
+
+  if parts.common_denominator(exam) is some(common) {
+    total_is_between(exam, lowest, highest, common)
+  }
+}
+
+// Whoever scores at least the mark in every part passes, and whoever is under it in every part
+// fails.
+pub proof fn a_clear_result_stands(exam: [Part], preference: Points, rules: Rules) {
+  claim if rate(exam, preference, rules) returns rating {
+    if exam.all(part => part.score >= rules.passing_mark) { rating.passed }
+  }
+
+  claim if rate(exam, preference, rules) returns rating {
+    if exam.all(part => part.score < rules.passing_mark) { not rating.passed }
+  }
+
+  if exam.all(part => part.score >= rules.passing_mark) {
+    rating_is_among_the_scores(
+      exam,
+      rules.passing_mark,
+      Points.units(Int.max_value()),
+      preference,
+      rules,
+    )
+  }
+
+  if exam.size > 0 and exam.all(part => part.score < rules.passing_mark) {
+    rating_is_among_the_scores(exam, 0, rules.passing_mark - 0.000001, preference, rules)
+  }
+}
+
+// Nobody is overtaken by a candidate with the same preference who did no better in any part. So
+// winning an appeal on one score never costs a pass, or lowers a rating.
+pub proof fn better_scores_never_hurt(
+  worse: [Part],
+  better: [Part],
+  preference: Points,
+  rules: Rules,
+) {
+  require is_no_better(worse, better)
+  claim if rate(worse, preference, rules) returns lower {
+    lower.augmented <= rate(better, preference, rules).augmented
+      and (not lower.passed or rate(better, preference, rules).passed)
+  }
+
+  sum_keeps_order(worse, better)
+  if rate(worse, preference, rules) returns lower
+      and rate(better, preference, rules) returns higher {
+    finals_keep_order(lower, higher, preference, rules)
+  }
+}
+
+// Whether these are results of the same exam, and no score in `a` is above the one in `b`.
+pub spec fn is_no_better(a: [Part], b: [Part]) -> Bool {
+  a.size == b.size
+    and every at in 0..a.size { a[at].weight == b[at].weight and a[at].score <= b[at].score }
+}
+
 // Nobody is told that they passed and then given a rating below the mark, provided that the mark is
 // a rating that someone could be given.
 pub proof fn a_pass_reads_as_one(exam: [Part], preference: Points, rules: Rules) {
@@ -57,37 +133,4 @@ pub proof fn a_rating_prints_as_it_is(exam: [Part], preference: Points, rules: R
       and rule.format(rating.augmented)
         == fixed_point_text(rating.augmented.units / rule.step(), rule.places)
   }
-}
-
-proof fn sum_ignores_order(a: [Part], b: [Part]) {
-  require is_permutation(a, b)
-  claim if parts.weighted_sum(a) returns sum { parts.weighted_sum(b) == sum }
-  claim if parts.weighted_sum(a) fails refusal { parts.weighted_sum(b) fails refusal }
-
-  denominator_ignores_order(a, b)
-  if parts.common_denominator(a) is some(common) {
-    permutation_sum(a, b, part => part.score.units * part.weight.over(common))
-  }
-}
-
-proof fn denominator_ignores_order(a: [Part], b: [Part]) {
-  require is_permutation(a, b)
-  claim parts.common_denominator(a) == parts.common_denominator(b)
-
-  if parts.common_denominator(a) is some(common) { prove parts.is_common_denominator(b, common) }
-  if parts.common_denominator(b) is some(common) { prove parts.is_common_denominator(a, common) }
-}
-
-proof fn rounding_keeps_order(
-  rule: Rounding,
-  a: Points,
-  b: Points,
-  low: Int,
-  high: Int,
-  divisor: Int,
-) {
-  require divisor >= 1, low <= high, rule.gives(a, low, divisor), rule.gives(b, high, divisor)
-  claim a <= b
-
-  if a > b { prove a.units / rule.step() == b.units / rule.step() + 1 }
 }

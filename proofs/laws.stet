@@ -1,0 +1,124 @@
+// The lemmas behind the laws in proved.stet.
+
+part of proved
+
+proof fn sum_ignores_order(a: [Part], b: [Part]) {
+  require is_permutation(a, b)
+  claim if parts.weighted_sum(a) returns sum { parts.weighted_sum(b) == sum }
+  claim if parts.weighted_sum(a) fails refusal { parts.weighted_sum(b) fails refusal }
+
+  denominator_ignores_order(a, b)
+  if parts.common_denominator(a) is some(common) {
+    permutation_sum(a, b, part => part.score.units * part.weight.over(common))
+  }
+}
+
+proof fn denominator_ignores_order(a: [Part], b: [Part]) {
+  require is_permutation(a, b)
+  claim parts.common_denominator(a) == parts.common_denominator(b)
+
+  if parts.common_denominator(a) is some(common) { prove parts.is_common_denominator(b, common) }
+  if parts.common_denominator(b) is some(common) { prove parts.is_common_denominator(a, common) }
+}
+
+proof fn rounding_keeps_order(
+  rule: Rounding,
+  a: Points,
+  b: Points,
+  low: Int,
+  high: Int,
+  divisor: Int,
+) {
+  require divisor >= 1, low <= high, rule.gives(a, low, divisor), rule.gives(b, high, divisor)
+  claim a <= b
+
+  if a > b { prove a.units / rule.step() == b.units / rule.step() + 1 }
+}
+
+proof fn rounding_ignores_scale(
+  rule: Rounding,
+  rounded: Points,
+  dividend: Int,
+  divisor: Int,
+  scale: Int,
+) {
+  require divisor >= 1, scale >= 1, rule.gives(rounded, dividend, divisor)
+  claim rule.gives(rounded, dividend * scale, divisor * scale)
+}
+
+proof fn total_is_between(exam: [Part], lowest: Points, highest: Points, common: Int) {
+  require common >= 1, every part in exam { lowest <= part.score <= highest }
+  claim lowest.units * parts.total_weight(exam, common)
+    <= parts.total_score(exam, common)
+    <= highest.units * parts.total_weight(exam, common)
+}
+
+proof fn total_keeps_order(a: [Part], b: [Part], common: Int) {
+  require common >= 1, is_no_better(a, b)
+  claim parts.total_weight(a, common) == parts.total_weight(b, common)
+  claim parts.total_score(a, common) <= parts.total_score(b, common)
+}
+
+proof fn sum_keeps_order(a: [Part], b: [Part]) {
+  require is_no_better(a, b)
+  claim if parts.weighted_sum(a) returns low {
+    low.dividend() * parts.weighted_sum(b).divisor <= parts.weighted_sum(b).dividend() * low.divisor
+  }
+
+  if parts.common_denominator(a) is some(common) {
+    prove parts.is_common_denominator(b, common)
+    total_keeps_order(a, b, common)
+  }
+
+  if parts.common_denominator(b) is some(common) { prove parts.is_common_denominator(a, common) }
+  prove parts.common_denominator(a) == parts.common_denominator(b)
+}
+
+proof fn totals_keep_order(lower: Rating, higher: Rating, preference: Points, rules: Rules) {
+  spec low = lower.unaugmented
+  spec high = higher.unaugmented
+
+  require lower.follows(preference, rules), higher.follows(preference, rules)
+  require low.dividend() * high.divisor <= high.dividend() * low.divisor
+
+  claim not lower.passed or higher.passed
+  claim lower.total(preference, rules) * high.divisor
+    <= higher.total(preference, rules) * low.divisor
+
+  spec low_earned = if lower.passed { preference.units } else { 0 }
+  spec high_earned = if higher.passed { preference.units } else { 0 }
+  prove not lower.passed or higher.passed
+  mul_monotonic(low_earned, high_earned, low.divisor * high.divisor)
+  prove lower.total(preference, rules) * high.divisor == min(
+    low.dividend() * high.divisor + low_earned * (low.divisor * high.divisor),
+    rules.ceiling.units * (low.divisor * high.divisor),
+  )
+  prove higher.total(preference, rules) * low.divisor == min(
+    high.dividend() * low.divisor + high_earned * (low.divisor * high.divisor),
+    rules.ceiling.units * (low.divisor * high.divisor),
+  )
+}
+
+// The two totals have different divisors, so each is scaled by the other's.
+proof fn finals_keep_order(lower: Rating, higher: Rating, preference: Points, rules: Rules) {
+  require lower.follows(preference, rules), higher.follows(preference, rules)
+  require lower.unaugmented.dividend() * higher.unaugmented.divisor
+    <= higher.unaugmented.dividend() * lower.unaugmented.divisor
+  claim lower.augmented <= higher.augmented and (not lower.passed or higher.passed)
+
+  spec low_divisor = lower.unaugmented.divisor
+  spec high_divisor = higher.unaugmented.divisor
+  spec low = lower.total(preference, rules)
+  spec high = higher.total(preference, rules)
+  totals_keep_order(lower, higher, preference, rules)
+  rounding_ignores_scale(rules.rounding, lower.augmented, low, low_divisor, high_divisor)
+  rounding_ignores_scale(rules.rounding, higher.augmented, high, high_divisor, low_divisor)
+  rounding_keeps_order(
+    rules.rounding,
+    lower.augmented,
+    higher.augmented,
+    low * high_divisor,
+    high * low_divisor,
+    low_divisor * high_divisor,
+  )
+}

@@ -1,6 +1,9 @@
 // Amounts of points, in fixed point and without any rounding.
 
+part proofs/fractions
+
 import u128 { U128 }
+import ./proofs/euclid
 
 pub type Millionths = Decimal(6)
 
@@ -14,6 +17,15 @@ pub type ExactPoints {
   pub readonly remainder: Int,
   pub readonly divisor: Int,
 } where 0 <= remainder < divisor
+  claim is_in_lowest_terms(@remainder, @divisor)
+
+pub spec fn is_in_lowest_terms(numerator: Int, denominator: Int) -> Bool {
+  opaque
+
+  every factor: Int {
+    factor <= 1 or numerator % factor != 0 or denominator % factor != 0
+  }
+}
 
 ExactPoints is Equal
 
@@ -82,6 +94,18 @@ pub fn ExactPoints.of(points: Points) -> ExactPoints {
   ExactPoints { truncated: points, remainder: 0, divisor: 1 }
 }
 
+// Amounts of the same value are `==`, even if they come from different exams.
+pub proof fn equal_values_are_equal(a: ExactPoints, b: ExactPoints) {
+  require a.is_quotient(b.dividend(), b.divisor)
+  claim a == b
+
+  prove a.truncated == b.truncated
+  prove a.remainder * b.divisor == b.remainder * a.divisor
+
+  lowest_terms_divide(a.remainder, a.divisor, b.remainder, b.divisor)
+  lowest_terms_divide(b.remainder, b.divisor, a.remainder, a.divisor)
+}
+
 // The sum mustn't be more than the largest Points.
 internal fn ExactPoints.plus(self, points: Points) -> ExactPoints {
   proved require @truncated.units + points.units <= Int.max_value()
@@ -95,6 +119,7 @@ internal fn ExactPoints.distance_below(self, limit: Points) -> ExactPoints {
 
   if @truncated >= limit { return ExactPoints.of(0) }
   if @remainder == 0 { return ExactPoints.of(limit - @truncated) }
+  proof complement_is_in_lowest_terms(@remainder, @divisor)
   ExactPoints {
     truncated: limit - @truncated - 0.000001,
     remainder: @divisor - @remainder,
@@ -112,6 +137,7 @@ pub fn quotient(millionths: U128, divisor: Int) -> ExactPoints {
   common = remainder.gcd(divisor)
   prove remainder / common * common == remainder and divisor / common * common == divisor
   prove remainder / common * divisor == remainder * (divisor / common)
+  proof reduced_is_in_lowest_terms(remainder, divisor)
   ExactPoints {
     truncated: Points.units(Int(whole.low)),
     remainder: remainder / common,

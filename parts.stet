@@ -5,6 +5,7 @@ part proofs/multiples
 import u128
 import ./exact { ExactPoints, Points }
 import ./problem { Problem }
+import ./proofs/euclid
 
 // A part's share of the rating, from 0 to 1. A third is `Weight(1, 3)`, and 30% `Weight(30, 100)`.
 pub data Weight { numerator: Int, denominator: Int } where is_share(numerator, denominator)

@@ -5,7 +5,7 @@ part proofs/laws
 must be proved
 
 import ./parts
-import ./ratings { Part, Points, Rating, Rounding, Rules, rate }
+import ./ratings { ExactPoints, Part, Points, Rating, Rounding, Rules, rate }
 
 // Listing the parts in another order gives the same rating, or the same refusal.
 pub proof fn order_is_ignored(a: [Part], b: [Part], preference: Points, rules: Rules) {
@@ -56,8 +56,9 @@ pub proof fn rating_is_among_the_scores(
       <= highest.units * rating.unaugmented.divisor
   }
 
-  if parts.common_denominator(exam) is some(common) {
+  if parts.common_denominator(exam) is some(common) and parts.weighted_sum(exam) returns sum {
     total_is_between(exam, lowest, highest, common)
+    quotient_is_between(sum, parts.total_score(exam, common), common, lowest, highest)
   }
 }
 

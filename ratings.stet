@@ -65,6 +65,21 @@ pub fn rate(parts: [Part], preference: Points, rules: Rules) -> Rating fails Pro
   }
 
   augmented = rounding.round(total, rules.rounding, rules.ceiling)
+
+  // These take `follows` apart, without which its proof is slow and easily lost.
+  spec divisor = unaugmented.divisor
+  spec exact_total =
+    min(unaugmented.dividend() + earned.units * divisor, rules.ceiling.units * divisor)
+  prove passed == (unaugmented.dividend() >= rules.passing_mark.units * divisor)
+  prove points_applied.is_quotient(max(exact_total - unaugmented.dividend(), 0), divisor)
+  prove if unaugmented.truncated >= rules.ceiling - earned {
+    exact_total == rules.ceiling.units * divisor and augmented == rules.ceiling
+  } else {
+    exact_total == total.dividend() and total.divisor == divisor
+  }
+
+  prove rules.rounding.gives(augmented, exact_total, divisor)
+
   Rating { unaugmented, passed, points_applied, augmented }
 }
 

@@ -53,6 +53,18 @@ proof fn total_is_between(exam: [Part], lowest: Points, highest: Points, common:
     <= highest.units * parts.total_weight(exam, common)
 }
 
+proof fn quotient_is_between(
+  amount: ExactPoints,
+  dividend: Int,
+  divisor: Int,
+  lowest: Points,
+  highest: Points,
+) {
+  require divisor >= 1, amount.is_quotient(dividend, divisor)
+  require lowest.units * divisor <= dividend <= highest.units * divisor
+  claim lowest.units * amount.divisor <= amount.dividend() <= highest.units * amount.divisor
+}
+
 proof fn total_keeps_order(a: [Part], b: [Part], common: Int) {
   require common >= 1, is_no_better(a, b)
   claim parts.total_weight(a, common) == parts.total_weight(b, common)

@@ -1,0 +1,49 @@
+// Why an exact amount's fraction stays in lowest terms, and has only one such form.
+
+part of exact
+
+proof fn reduced_is_in_lowest_terms(numerator: Int, denominator: Int) {
+  require 0 <= numerator < denominator <= Int.max_value()
+  claim is_in_lowest_terms(
+    numerator / numerator.gcd(denominator),
+    denominator / numerator.gcd(denominator),
+  )
+
+  spec common = numerator.gcd(denominator)
+  prove every factor: Int {
+    if factor > 1 and numerator / common % factor == 0 and denominator / common % factor == 0 {
+      false
+    }
+  } by {
+    prove numerator == numerator / common / factor * (factor * common)
+    prove denominator == denominator / common / factor * (factor * common)
+    euclid.product_is_multiple(numerator / common / factor, factor * common)
+    euclid.product_is_multiple(denominator / common / factor, factor * common)
+    prove factor * common <= denominator
+    prove common % (factor * common) == 0
+  }
+}
+
+proof fn complement_is_in_lowest_terms(numerator: Int, denominator: Int) {
+  require 0 < numerator < denominator, is_in_lowest_terms(numerator, denominator)
+  claim is_in_lowest_terms(denominator - numerator, denominator)
+
+  prove every factor: Int {
+    if factor > 1 and (denominator - numerator) % factor == 0 and denominator % factor == 0 {
+      numerator % factor == 0
+    }
+  } by {
+    prove numerator == (denominator / factor - (denominator - numerator) / factor) * factor
+    euclid.product_is_multiple(denominator / factor - (denominator - numerator) / factor, factor)
+  }
+}
+
+// If `a / b` is in lowest terms and equals `c / d`, then `d` is a multiple of `b`.
+proof fn lowest_terms_divide(a: Int, b: Int, c: Int, d: Int) {
+  require 0 <= a < b <= Int.max_value(), d >= 1, is_in_lowest_terms(a, b), a * d == c * b
+  claim b <= d
+
+  spec (divisor, x, y) = euclid.bezout(b, a)
+  prove divisor == 1
+  prove d == (x * d + y * c) * b
+}

@@ -4,8 +4,9 @@ part proofs/laws
 
 must be proved
 
+import ./exact
 import ./parts
-import ./ratings { ExactPoints, Part, Points, Rating, Rounding, Rules, rate }
+import ./ratings { ExactPoints, Part, Points, Rating, Rounding, Rules, Weight, rate }
 
 // Listing the parts in another order gives the same rating, or the same refusal.
 pub proof fn order_is_ignored(a: [Part], b: [Part], preference: Points, rules: Rules) {
@@ -14,6 +15,26 @@ pub proof fn order_is_ignored(a: [Part], b: [Part], preference: Points, rules: R
   claim if rate(a, preference, rules) fails refusal { rate(b, preference, rules) fails refusal }
 
   sum_ignores_order(a, b)
+}
+
+// Staff who write a weight as 30/100 get the same rating as those who write 3/10. One of them may
+// be refused instead, but only for denominators that are too large.
+pub proof fn spelling_is_ignored(a: [Part], b: [Part], preference: Points, rules: Rules) {
+  require is_same_exam(a, b)
+  claim if rate(a, preference, rules) returns rating {
+    rate(b, preference, rules) fails :denominator_too_large or rate(b, preference, rules) == rating
+  }
+
+  sum_ignores_spelling(a, b)
+}
+
+// Whether the scores are the same, and the weights have the same values.
+pub spec fn is_same_exam(a: [Part], b: [Part]) -> Bool {
+  a.size == b.size and every at in 0..a.size {
+    a[at].score == b[at].score
+      and a[at].weight.numerator * b[at].weight.denominator
+        == b[at].weight.numerator * a[at].weight.denominator
+  }
 }
 
 // No amount of preference decides who passes, or changes anything for a candidate who fails.

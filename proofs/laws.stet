@@ -21,6 +21,69 @@ proof fn denominator_ignores_order(a: [Part], b: [Part]) {
   if parts.common_denominator(b) is some(common) { prove parts.is_common_denominator(a, common) }
 }
 
+proof fn sum_ignores_spelling(a: [Part], b: [Part]) {
+  require is_same_exam(a, b)
+  claim if parts.weighted_sum(a) returns sum {
+    parts.weighted_sum(b) fails :denominator_too_large or parts.weighted_sum(b) == sum
+  }
+
+  if parts.weighted_sum(a) returns sum
+      and parts.common_denominator(a) is some(common_a)
+      and parts.common_denominator(b) is some(common_b) {
+    totals_ignore_spelling(a, b, common_a, common_b)
+    prove parts.total_weight(b, common_b) == common_b
+    if parts.weighted_sum(b) returns other {
+      equal_quotients(
+        sum,
+        other,
+        parts.total_score(a, common_a),
+        common_a,
+        parts.total_score(b, common_b),
+        common_b,
+      )
+    }
+  }
+}
+
+proof fn equal_quotients(x: ExactPoints, y: ExactPoints, a: Int, b: Int, c: Int, d: Int) {
+  require b >= 1, d >= 1, x.is_quotient(a, b), y.is_quotient(c, d), a * d == c * b
+  claim x == y
+
+  prove x.dividend() * y.divisor * (b * d) == y.dividend() * x.divisor * (b * d)
+
+  exact.equal_values_are_equal(x, y)
+}
+
+proof fn totals_ignore_spelling(a: [Part], b: [Part], common_a: Int, common_b: Int) {
+  require is_same_exam(a, b)
+  require parts.is_common_denominator(a, common_a), parts.is_common_denominator(b, common_b)
+  decreases a.size
+  claim parts.total_weight(a, common_a) * common_b == parts.total_weight(b, common_b) * common_a
+  claim parts.total_score(a, common_a) * common_b == parts.total_score(b, common_b) * common_a
+
+  if a.size > 0 {
+    spec last = a.size - 1
+    totals_ignore_spelling(a[..last], b[..last], common_a, common_b)
+    share_ignores_spelling(a[last].weight, b[last].weight, common_a, common_b)
+    prove parts.total_weight(a, common_a)
+      == parts.total_weight(a[..last], common_a) + a[last].weight.over(common_a)
+    prove parts.total_weight(b, common_b)
+      == parts.total_weight(b[..last], common_b) + b[last].weight.over(common_b)
+    prove parts.total_score(a, common_a)
+      == parts.total_score(a[..last], common_a)
+        + a[last].score.units * a[last].weight.over(common_a)
+    prove parts.total_score(b, common_b)
+      == parts.total_score(b[..last], common_b)
+        + b[last].score.units * b[last].weight.over(common_b)
+  }
+}
+
+proof fn share_ignores_spelling(a: Weight, b: Weight, common_a: Int, common_b: Int) {
+  require a.numerator * b.denominator == b.numerator * a.denominator
+  require common_a % a.denominator == 0, common_b % b.denominator == 0
+  claim a.over(common_a) * common_b == b.over(common_b) * common_a
+}
+
 proof fn rounding_keeps_order(
   rule: Rounding,
   a: Points,

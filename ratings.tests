@@ -89,3 +89,34 @@ test "the order of the parts changes nothing" {
   shuffled.swap(1, each(1..3))
   expect rate(shuffled, 5, usual) == rate(listed, 5, usual)
 }
+
+test "percentages and reduced fractions give the same rating" {
+  written = [
+    Part { score: 91.5, weight: Weight(3333, 10_000) },
+    Part { score: 64.25, weight: Weight(30, 100) },
+    Part { score: 77.777777, weight: Weight(36_670, 100_000) },
+  ]
+
+  reduced = [
+    written[0],
+    Part { score: 64.25, weight: Weight(3, 10) },
+    Part { score: 77.777777, weight: Weight(3667, 10_000) },
+  ]
+
+  expect summary(rate(written, 5, usual)) == "78.293060... passed, +5, 83.29"
+  expect rate(reduced, 5, usual) == rate(written, 5, usual)
+}
+
+test "of several problems, the ceiling's comes first, and then the denominators'" {
+  whole = Part { score: 80, weight: Weight(2, 2) }
+  parts = [whole, whole, Part { score: 80, weight: Weight(1, Int.max_value()) }]
+  expect rate(parts, 5, Rules { ..usual, ceiling: 99.995 }) fails :ceiling_needs_rounding
+  expect rate(parts, 5, usual) fails :denominator_too_large
+  expect rate(parts[..2], 5, usual) fails :weights_above_one
+}
+
+test "a mark may have more places than the rounding keeps" {
+  rules = Rules { ..usual, passing_mark: 69.995 }
+  expect summary(rate(equal_parts([69.995]), 5, rules)) == "69.995 passed, +5, 75"
+  expect summary(rate(equal_parts([69.994999]), 5, rules)) == "69.994999 failed, +0, 69.99"
+}

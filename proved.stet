@@ -8,6 +8,42 @@ import ./exact
 import ./parts
 import ./ratings { ExactPoints, Part, Points, Rating, Rounding, Rules, Weight, rate }
 
+// A valid exam is never turned away. Every other claim covers just the values that the types allow,
+// so this one starts from plain numbers, and stops being true if a type or a `require` is narrowed.
+pub proof fn a_valid_exam_is_rated(
+  scores: (Int, Int),
+  share: Int,
+  whole: Int,
+  preference: Int,
+  mark: Int,
+  ceiling: Int,
+  places: Int,
+  mode: Round,
+) {
+  require every millionths in [scores.0, scores.1, preference, mark, ceiling] {
+    0 <= millionths <= Int.max_value()
+  }
+
+  require 0 <= share <= whole, 1 <= whole <= Int.max_value()
+  require 0 <= places <= 6, ceiling % pow10(6 - places) == 0
+
+  spec exam = [
+    Part { score: Points.units(scores.0), weight: Weight(share, whole) },
+    Part { score: Points.units(scores.1), weight: Weight(whole - share, whole) },
+  ]
+
+  spec rules = Rules {
+    passing_mark: Points.units(mark),
+    ceiling: Points.units(ceiling),
+    rounding: Rounding { places, mode },
+  }
+
+  claim rate(exam, Points.units(preference), rules) returns _
+
+  prove parts.is_common_denominator(exam, whole)
+  prove parts.common_denominator(exam) == whole
+}
+
 // Listing the parts in another order gives the same rating, or the same refusal.
 pub proof fn order_is_ignored(a: [Part], b: [Part], preference: Points, rules: Rules) {
   require is_permutation(a, b)

@@ -10,6 +10,9 @@ pub type Millionths = Decimal(6)
 // A score, a mark or a rating, with six decimal places.
 pub type Points = Millionths where it >= 0
 
+// How many decimal places a rating keeps. Points have six.
+pub type Places = Int where 0 <= it <= 6
+
 // An amount that may not end within six places, such as a third of 250. It's `truncated`, plus
 // `remainder / divisor` of a millionth. That fraction is in lowest terms, so `==` compares values.
 pub type ExactPoints {
@@ -60,21 +63,19 @@ pub spec fn in_full(points: Points, least: Int) -> [u8] {
 }
 
 // Prints the points with at least `least` places. It only ever drops zeros.
-pub fn format(points: Points, least: Int) -> Text {
-  proved require 0 <= least <= 6
+pub fn format(points: Points, least: Places) -> Text {
   claim result == in_full(points, least)
 
   whole = points.units / 1_000_000
   var fraction = points.units % 1_000_000, places = 6
   while places > least and fraction % 10 == 0 {
     invariant least <= places <= 6 and fraction * pow10(6 - places) == points.units % 1_000_000
-    decreases places
 
     fraction /= 10
     places -= 1
   }
 
-  prove places == places_needed(points, least) by { cases places }
+  proof places_are_needed(points, least, places, fraction)
   prove points.units / pow10(6 - places) / pow10(places) == whole by { cases places }
   prove points.units / pow10(6 - places) % pow10(places) == fraction by { cases places }
   if places == 0 { "{whole}" } else { "{whole}.{fraction.zero_pad(places)}" }

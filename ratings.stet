@@ -17,7 +17,7 @@ pub type Points = exact.Points
 pub type ExactPoints = exact.ExactPoints
 pub type Weight = exam.Weight
 pub type Part = exam.Part
-pub type Places = rounding.Places
+pub type Places = exact.Places
 pub type Rounding = rounding.Rounding
 pub type Problem = problem.Problem
 

@@ -1,9 +1,6 @@
 // The rounding rule. Nothing else in the package rounds.
 
-import ./exact { ExactPoints, Points }
-
-// How many decimal places a rating keeps. Points have six.
-pub type Places = Int where 0 <= it <= 6
+import ./exact { ExactPoints, Places, Points }
 
 pub data Rounding { places: Places, mode: Round }
 

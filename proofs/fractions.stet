@@ -1,4 +1,4 @@
-// Why an exact amount's fraction stays in lowest terms, and has only one such form.
+// Why an exact amount's fraction has just one form in lowest terms, and how many places it prints.
 
 part of exact
 
@@ -46,4 +46,23 @@ proof fn lowest_terms_divide(a: Int, b: Int, c: Int, d: Int) {
   spec (divisor, x, y) = euclid.bezout(b, a)
   prove divisor == 1
   prove d == (x * d + y * c) * b
+}
+
+proof fn places_are_needed(points: Points, least: Int, places: Int, fraction: Int) {
+  require 0 <= least <= places <= 6, fraction * pow10(6 - places) == points.units % 1_000_000
+  require places == least or fraction % 10 != 0
+  decreases places - least
+  claim places == places_needed(points, least)
+
+  prove points.units % pow10(6 - places) == 0 by { cases places }
+
+  if least < places {
+    prove points.units % pow10(7 - places) != 0 by { cases places }
+    prove points.units % pow10(6 - least) != 0 by {
+      cases places
+      cases least
+    }
+
+    places_are_needed(points, least + 1, places, fraction)
+  }
 }

@@ -14,6 +14,9 @@ SPEC.md leaves these open. Each has the answer that the package gives today.
 4. Nobody's final rating is above the ceiling.
 5. The order in which the parts are listed changes nothing.
 6. Preference points never lower my rating.
+7. A better score never costs me a pass, or lowers my rating.
+8. Writing a weight another way, as 30/100 for 3/10, never gives me a different rating.
+9. My scores are read exactly or refused, and printing my rating never rounds it again.
 
 ## Other rules
 - An unaugmented rating above the ceiling is reported as it is. The final rating is the ceiling, and no points are applied.

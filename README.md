@@ -42,13 +42,35 @@ demo/main.stet rates five candidates, some of them at the mark and the ceiling. 
 | `:ceiling_needs_rounding` | The ceiling has more places than the rule keeps, as 99.95 does with one place. |
 
 ## What's proved
-For all inputs:
+For all inputs, assuming the claims of Stet's standard library, and that time and memory don't run out:
+
+**The rating**
 - The unaugmented rating is exactly the sum of each score times its weight.
 - A candidate passes exactly when that rating meets the mark. They then get all of their preference points that fit under the ceiling, and otherwise none.
 - The final rating is the exact total, held to the ceiling and rounded once by the stated rule. It's never above the ceiling.
-- Listing the parts in another order gives the same rating, or the same refusal.
-- Preference points never change who passes, and having more never lowers a final rating.
-- A candidate who passes never ends up below the mark, if the mark needs no rounding and isn't above the ceiling.
 - `rate` fails in just the cases above, and never panics.
 
-Only tested: reading and printing numbers, which fractions `Weight.of` accepts, and that equal `ExactPoints` from different exams are `==`. Tests also compare `rate` with a model in fractions of any size. The range of a `Weight` or a `Points` that your own code builds is checked at run time.
+**Fairness**
+- Listing the parts in another order gives the same rating, or the same refusal.
+- Writing a weight another way, as 30/100 for 3/10, gives the same rating, unless the new denominators are refused as too large.
+- Preference points never change who passes, and having more never lowers a final rating.
+- Raising scores, with all else the same, never costs a pass or lowers a final rating.
+- The unaugmented rating is between the lowest score and the highest. Whoever meets the mark in every part passes, and whoever misses it in every part fails.
+- A candidate who passes never ends up below the mark, if the mark needs no rounding and isn't above the ceiling.
+
+**What goes in and comes out**
+- `Weight.of` accepts exactly the fractions from 0 to 1 that have a positive denominator, and keeps each as it's written.
+- `read_points` gives the answer of Stet's own `decimal.read` for the whole text, or none if that's negative. Any `Points` that's written with its six places reads back. The proof stops at that reader: how other spellings are read, and that "87,5" or a nonzero seventh place is refused, are only tested.
+- `Rounding.format` prints exactly the number that it's given, and a final rating has just its rule's places.
+- An `ExactPoints` prints in full, or else as its first six places and `...`. Two of the same value are `==`, even if they come from different exams.
+
+## What's only tested or checked
+- `read_points` is compared with a separate reader, on short texts, on long numbers, and on numbers with a stray character.
+- A printed rating reads back the same, at any number of places.
+- The words of each `Problem` are tested against the mistake that causes it.
+- `rate` is compared with a model in fractions of any size, and is run on an exam of ten million parts. Its speed isn't proved.
+- The example above is run from a separate project, and the demo's output is tested.
+
+The range of a `Weight`, a `Points` or a `places` that your own code builds is checked at run time, and one that's out of range panics.
+
+To check all of this, run `stet prove --thorough` and then `stet test --thorough --scripts`.

@@ -69,6 +69,7 @@ pub fn format(points: Points, least: Places) -> Text {
   whole = points.units / 1_000_000
   var fraction = points.units % 1_000_000, places = 6
   while places > least and fraction % 10 == 0 {
+    // Only zeros have been dropped.
     invariant least <= places <= 6 and fraction * pow10(6 - places) == points.units % 1_000_000
 
     fraction /= 10
@@ -76,8 +77,8 @@ pub fn format(points: Points, least: Places) -> Text {
   }
 
   proof places_are_needed(points, least, places, fraction)
-  prove points.units / pow10(6 - places) / pow10(places) == whole by { cases places }
-  prove points.units / pow10(6 - places) % pow10(places) == fraction by { cases places }
+  prove points.units / pow10(6 - places) / pow10(places) == whole
+  prove points.units / pow10(6 - places) % pow10(places) == fraction
   if places == 0 { "{whole}" } else { "{whole}.{fraction.zero_pad(places)}" }
 }
 
@@ -101,7 +102,6 @@ pub proof fn equal_values_are_equal(a: ExactPoints, b: ExactPoints) {
   claim a == b
 
   prove a.truncated == b.truncated
-  prove a.remainder * b.divisor == b.remainder * a.divisor
 
   lowest_terms_divide(a.remainder, a.divisor, b.remainder, b.divisor)
   lowest_terms_divide(b.remainder, b.divisor, a.remainder, a.divisor)
@@ -120,7 +120,6 @@ internal fn ExactPoints.distance_below(self, limit: Points) -> ExactPoints {
 
   if @truncated >= limit { return ExactPoints.of(0) }
   if @remainder == 0 { return ExactPoints.of(limit - @truncated) }
-  proof complement_is_in_lowest_terms(@remainder, @divisor)
   ExactPoints {
     truncated: limit - @truncated - 0.000001,
     remainder: @divisor - @remainder,

@@ -41,7 +41,6 @@ pub proof fn a_valid_exam_is_rated(
   claim rate(exam, Points.units(preference), rules) returns _
 
   prove parts.is_common_denominator(exam, whole)
-  prove parts.common_denominator(exam) == whole
 }
 
 // Listing the parts in another order gives the same rating, or the same refusal.

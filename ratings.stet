@@ -78,6 +78,7 @@ pub fn rate(parts: [Part], preference: Points, rules: Rules) -> Rating fails Pro
     exact_total == total.dividend() and total.divisor == divisor
   }
 
+  // Either way, the one rounding is of the exact total.
   prove rules.rounding.gives(augmented, exact_total, divisor)
 
   Rating { unaugmented, passed, points_applied, augmented }

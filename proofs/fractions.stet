@@ -15,26 +15,7 @@ proof fn reduced_is_in_lowest_terms(numerator: Int, denominator: Int) {
       false
     }
   } by {
-    prove numerator == numerator / common / factor * (factor * common)
-    prove denominator == denominator / common / factor * (factor * common)
-    euclid.product_is_multiple(numerator / common / factor, factor * common)
-    euclid.product_is_multiple(denominator / common / factor, factor * common)
-    prove factor * common <= denominator
     prove common % (factor * common) == 0
-  }
-}
-
-proof fn complement_is_in_lowest_terms(numerator: Int, denominator: Int) {
-  require 0 < numerator < denominator, is_in_lowest_terms(numerator, denominator)
-  claim is_in_lowest_terms(denominator - numerator, denominator)
-
-  prove every factor: Int {
-    if factor > 1 and (denominator - numerator) % factor == 0 and denominator % factor == 0 {
-      numerator % factor == 0
-    }
-  } by {
-    prove numerator == (denominator / factor - (denominator - numerator) / factor) * factor
-    euclid.product_is_multiple(denominator / factor - (denominator - numerator) / factor, factor)
   }
 }
 
@@ -57,11 +38,7 @@ proof fn places_are_needed(points: Points, least: Int, places: Int, fraction: In
   prove points.units % pow10(6 - places) == 0 by { cases places }
 
   if least < places {
-    prove points.units % pow10(7 - places) != 0 by { cases places }
-    prove points.units % pow10(6 - least) != 0 by {
-      cases places
-      cases least
-    }
+    prove points.units % pow10(7 - places) != 0
 
     places_are_needed(points, least + 1, places, fraction)
   }

@@ -31,7 +31,6 @@ proof fn sum_ignores_spelling(a: [Part], b: [Part]) {
       and parts.common_denominator(a) is some(common_a)
       and parts.common_denominator(b) is some(common_b) {
     totals_ignore_spelling(a, b, common_a, common_b)
-    prove parts.total_weight(b, common_b) == common_b
     if parts.weighted_sum(b) returns other {
       equal_quotients(
         sum,
@@ -48,8 +47,6 @@ proof fn sum_ignores_spelling(a: [Part], b: [Part]) {
 proof fn equal_quotients(x: ExactPoints, y: ExactPoints, a: Int, b: Int, c: Int, d: Int) {
   require b >= 1, d >= 1, x.is_quotient(a, b), y.is_quotient(c, d), a * d == c * b
   claim x == y
-
-  prove x.dividend() * y.divisor * (b * d) == y.dividend() * x.divisor * (b * d)
 
   exact.equal_values_are_equal(x, y)
 }
@@ -95,6 +92,7 @@ proof fn rounding_keeps_order(
   require divisor >= 1, low <= high, rule.gives(a, low, divisor), rule.gives(b, high, divisor)
   claim a <= b
 
+  // Each is within a step of its amount, so only neighbors could be out of order.
   if a > b { prove a.units / rule.step() == b.units / rule.step() + 1 }
 }
 
@@ -146,7 +144,6 @@ proof fn sum_keeps_order(a: [Part], b: [Part]) {
   }
 
   if parts.common_denominator(b) is some(common) { prove parts.is_common_denominator(a, common) }
-  prove parts.common_denominator(a) == parts.common_denominator(b)
 }
 
 proof fn totals_keep_order(lower: Rating, higher: Rating, preference: Points, rules: Rules) {
@@ -161,20 +158,13 @@ proof fn totals_keep_order(lower: Rating, higher: Rating, preference: Points, ru
     <= higher.total(preference, rules) * low.divisor
 
   spec low_earned = if lower.passed { preference.units } else { 0 }
-  spec high_earned = if higher.passed { preference.units } else { 0 }
   prove not lower.passed or higher.passed
-  mul_monotonic(low_earned, high_earned, low.divisor * high.divisor)
   prove lower.total(preference, rules) * high.divisor == min(
     low.dividend() * high.divisor + low_earned * (low.divisor * high.divisor),
     rules.ceiling.units * (low.divisor * high.divisor),
   )
-  prove higher.total(preference, rules) * low.divisor == min(
-    high.dividend() * low.divisor + high_earned * (low.divisor * high.divisor),
-    rules.ceiling.units * (low.divisor * high.divisor),
-  )
 }
 
-// The two totals have different divisors, so each is scaled by the other's.
 proof fn finals_keep_order(lower: Rating, higher: Rating, preference: Points, rules: Rules) {
   require lower.follows(preference, rules), higher.follows(preference, rules)
   require lower.unaugmented.dividend() * higher.unaugmented.divisor
@@ -186,6 +176,8 @@ proof fn finals_keep_order(lower: Rating, higher: Rating, preference: Points, ru
   spec low = lower.total(preference, rules)
   spec high = higher.total(preference, rules)
   totals_keep_order(lower, higher, preference, rules)
+
+  // The two totals have different divisors, so each is scaled by the other's.
   rounding_ignores_scale(rules.rounding, lower.augmented, low, low_divisor, high_divisor)
   rounding_ignores_scale(rules.rounding, higher.augmented, high, high_divisor, low_divisor)
   rounding_keeps_order(

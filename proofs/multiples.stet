@@ -9,6 +9,8 @@ proof fn lcm_divides_common_multiple(a: Int, b: Int, multiple: Int) {
 
   spec (divisor, x, y) = euclid.bezout(a, b)
   spec common = a.gcd(b)
+
+  // Bezout's identity says how many times the least common multiple goes into `multiple`.
   prove common % divisor == 0
   spec times = (x * (multiple / b) + y * (multiple / a)) * (common / divisor)
   prove multiple * common == times * a * b

@@ -12,6 +12,11 @@ test "a weight is a fraction from 0 to 1" {
   expect Weight.of(each(-1, 0, 1), each(0, -1)) is none
 }
 
+test "a fraction that's far out of range is refused, and doesn't panic" {
+  expect Weight.of(each(Int.min_value(), -30, 300, Int.max_value()), 100) is none
+  expect Weight.of(each(Int.min_value(), -30, 0, 30), each(Int.min_value(), -100, 0)) is none
+}
+
 test "a weight may have any denominator, and is kept as it's written" {
   denominator = each(1, 1001, 10_000, 1 << 32, Int.max_value())
   numerator = each(0, denominator / 3, denominator)

@@ -43,6 +43,20 @@ pub proof fn a_valid_exam_is_rated(
   prove parts.is_common_denominator(exam, whole)
 }
 
+// Bad input is refused, and never crashes its reader or printer. A function's own claims cover just
+// the calls that pass its `require`s, so this stops being true if one of these is given any.
+pub proof fn any_input_is_answered(
+  text: Str,
+  numerator: Int,
+  denominator: Int,
+  points: Points,
+  rule: Rounding,
+) {
+  claim ratings.read_points(text) returns _
+  claim Weight.of(numerator, denominator) returns _
+  claim rule.format(points) returns _
+}
+
 // Listing the parts in another order gives the same rating, or the same refusal.
 pub proof fn order_is_ignored(a: [Part], b: [Part], preference: Points, rules: Rules) {
   require is_permutation(a, b)

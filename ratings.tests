@@ -120,3 +120,20 @@ test "a mark may have more places than the rounding keeps" {
   expect summary(rate(equal_parts([69.995]), 5, rules)) == "69.995 passed, +5, 75"
   expect summary(rate(equal_parts([69.994999]), 5, rules)) == "69.994999 failed, +0, 69.99"
 }
+
+test "a mark that needs rounding can be passed with a final rating below it" {
+  rules = Rules { ..usual, passing_mark: 69.5, rounding: Rounding { places: 0, mode: :down } }
+  expect summary(rate(equal_parts([69.5]), 0, rules)) == "69.5 passed, +0, 69"
+  expect summary(rate(equal_parts([69.4]), 0, rules)) == "69.4 failed, +0, 69"
+}
+
+test "a raw score above the ceiling counts in full" {
+  rest = Part { score: 60, weight: Weight(9, 10) }
+  expect summary(rate([Part { score: 650, weight: Weight(1, 10) }, rest], 5, usual))
+    == "119 passed, +0, 100"
+}
+
+test "denominators are refused as they're written, even if they would reduce" {
+  halves = [4_294_967_311, 4_294_967_357].map(n => Part { score: 80, weight: Weight(n, 2 * n) })
+  expect rate(halves, 5, usual) fails :denominator_too_large
+}

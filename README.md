@@ -27,11 +27,13 @@ demo/main.stet rates five candidates, some of them at the mark and the ceiling. 
 | Type | What it holds |
 |-|-|
 | `Points` | A score, a mark or a final rating, with six decimal places, from 0 to about 9 trillion. Read one from input with `ratings.read_points("87.25")`, which returns none if it can't do so exactly. |
-| `Weight` | A fraction from 0 to 1. `Weight(30, 100)` panics on any other, so for input use `Weight.of(30, 100)`, which returns none. |
+| `Weight` | A fraction from 0 to 1. Write 30% as `Weight(30, 100)`. That call panics if the fraction is out of range, so for input use `Weight.of`, which returns none instead. |
 | `Rounding` | 0 to 6 `places`, and a `mode`: `:half_up`, `:half_down`, `:half_even`, `:up` (or `:ceiling`) or `:down` (or `:floor`). |
 | `ExactPoints` | The unaugmented rating, or the points applied, which are never rounded. It's `truncated`, plus `remainder / divisor` of a millionth. It prints with `...` if it goes on past six places. |
 
-**Go by `passed`, and not by the final rating.** The mark is compared with the exact rating, so 69.996 fails a mark of 70 although it rounds to 70.00. `points_applied` counts only the points that fit under the ceiling.
+**Go by `passed`, and not by the final rating.** The mark is compared with the exact rating, so 69.996 fails a mark of 70 although it rounds to 70.00. `points_applied` counts only the points that fit under the ceiling, before any rounding.
+
+**Check each score before you pass it in.** Scores have to be on the same scale as the passing mark, and `rate` doesn't know a part's maximum. It takes 18 out of 20 as 18, and 650 typed for 65.0 as 650.
 
 `rate` fails with a `Problem` in these cases:
 
@@ -61,7 +63,8 @@ For all inputs, assuming the claims of Stet's standard library, and that time an
 **What goes in and comes out**
 - `Weight.of` accepts exactly the fractions from 0 to 1 that have a positive denominator, and keeps each as it's written.
 - `read_points` gives the answer of Stet's own `decimal.read` for the whole text, or none if that's negative. Any `Points` that's written with its six places reads back. The proof stops at that reader: how other spellings are read, and that "87,5" or a nonzero seventh place is refused, are only tested.
-- `Rounding.format` prints exactly the number that it's given, and a final rating has just its rule's places.
+- `Rounding.format` prints exactly the number that it's given, and prints a final rating with just its rule's places.
+- `Weight.of`, `read_points` and `Rounding.format` never panic, whatever they're given.
 - An `ExactPoints` prints in full, or else as its first six places and `...`. Two of the same value are `==`, even if they come from different exams.
 
 ## What's only tested or checked

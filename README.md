@@ -42,6 +42,7 @@ demo/main.stet rates five candidates, some of them at the mark and the ceiling. 
 | `:weights_below_one`, `:weights_above_one` | The weights don't add up to exactly 1, or there are no parts. |
 | `:denominator_too_large` | The weights' denominators, as written, have no common multiple below 2^63, so the sum might not fit in 128 bits. |
 | `:ceiling_needs_rounding` | The ceiling has more places than the rule keeps, as 99.95 does with one place. |
+| `:mark_above_ceiling` | The passing mark is above the ceiling, as with 700 typed for 70.0. |
 
 ## What's proved
 For all inputs, assuming the claims of Stet's standard library, and that time and memory don't run out:
@@ -58,7 +59,7 @@ For all inputs, assuming the claims of Stet's standard library, and that time an
 - Preference points never change who passes, and having more never lowers a final rating.
 - Raising scores, with all else the same, never costs a pass or lowers a final rating.
 - The unaugmented rating is between the lowest score and the highest. Whoever meets the mark in every part passes, and whoever misses it in every part fails.
-- A candidate who passes never ends up below the mark, if the mark needs no rounding and isn't above the ceiling.
+- A candidate who passes never ends up below the mark, if the mark needs no rounding.
 
 **What goes in and comes out**
 - `Weight.of` accepts exactly the fractions from 0 to 1 that have a positive denominator, and keeps each as it's written.

@@ -5,6 +5,7 @@ pub type Problem =
   | weights_above_one
   | denominator_too_large
   | ceiling_needs_rounding
+  | mark_above_ceiling
 
 pub Problem is Shown {
   fn text(self) -> Text {
@@ -13,6 +14,7 @@ pub Problem is Shown {
       :weights_above_one => "the weights add up to more than 1"
       :denominator_too_large => "the weights have no common denominator below 2^63"
       :ceiling_needs_rounding => "the ceiling has more decimal places than the rounding rule keeps"
+      :mark_above_ceiling => "the passing mark is above the ceiling"
     }
   }
 }

@@ -25,7 +25,7 @@ pub proof fn a_valid_exam_is_rated(
   }
 
   require 0 <= share <= whole, 1 <= whole <= Int.max_value()
-  require 0 <= places <= 6, ceiling % pow10(6 - places) == 0
+  require 0 <= places <= 6, ceiling % pow10(6 - places) == 0, mark <= ceiling
 
   spec exam = [
     Part { score: Points.units(scores.0), weight: Weight(share, whole) },
@@ -185,10 +185,9 @@ pub spec fn is_no_better(a: [Part], b: [Part]) -> Bool {
     and every at in 0..a.size { a[at].weight == b[at].weight and a[at].score <= b[at].score }
 }
 
-// Nobody is told that they passed and then given a rating below the mark, provided that the mark is
-// a rating that someone could be given.
+// Nobody is told that they passed and then given a rating below the mark, provided that the mark
+// needs no rounding.
 pub proof fn a_pass_reads_as_one(exam: [Part], preference: Points, rules: Rules) {
-  require rules.passing_mark <= rules.ceiling
   require rules.passing_mark.units % rules.rounding.step() == 0
   claim if rate(exam, preference, rules) returns rating {
     not rating.passed or rating.augmented >= rules.passing_mark

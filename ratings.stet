@@ -36,11 +36,13 @@ pub data Rating {
 
 // Rates one candidate. `preference` is what they're entitled to if they pass, which may be 0.
 pub fn rate(parts: [Part], preference: Points, rules: Rules) -> Rating fails Problem {
-  // It refuses only a ceiling that needs rounding, and the weights that `weighted_sum` refuses.
+  // These are the only refusals, and the first that applies is the one that's given.
   claim if rules.ceiling.units % rules.rounding.step() != 0 {
     fails :ceiling_needs_rounding
   } else if exam.weighted_sum(parts) fails refusal {
     fails refusal
+  } else if rules.passing_mark > rules.ceiling {
+    fails :mark_above_ceiling
   } else {
     succeeds and result.unaugmented == exam.weighted_sum(parts)
   }
@@ -54,6 +56,9 @@ pub fn rate(parts: [Part], preference: Points, rules: Rules) -> Rating fails Pro
   if rules.ceiling.units % rules.rounding.step() != 0 { fail :ceiling_needs_rounding }
 
   unaugmented = exam.weighted_sum(parts)
+
+  // With 700 typed for a mark of 70.0, everyone would fail, with no warning.
+  if rules.passing_mark > rules.ceiling { fail :mark_above_ceiling }
 
   // Points are whole millionths, so the remainder can't change a >= against them.
   passed = unaugmented.truncated >= rules.passing_mark

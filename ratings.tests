@@ -55,8 +55,14 @@ test "only the points that fit under the ceiling are applied" {
 
 test "a rating that starts above the ceiling is held to it" {
   expect summary(rate(equal_parts([104]), 5, usual)) == "104 passed, +0, 100"
-  expect summary(rate(equal_parts([104]), 5, Rules { ..usual, passing_mark: 110 }))
-    == "104 failed, +0, 100"
+}
+
+test "a mark may equal the ceiling, and one above it is refused" {
+  expect summary(rate(equal_parts([100]), 5, Rules { ..usual, passing_mark: 100 }))
+    == "100 passed, +0, 100"
+
+  rules = Rules { ..usual, passing_mark: each(100.000001, 110, 700) }
+  expect rate(equal_parts([each(0, 100, 104)]), 5, rules) fails :mark_above_ceiling
 }
 
 test "a ceiling that rounding could pass is refused" {
@@ -113,6 +119,22 @@ test "of several problems, the ceiling's comes first, and then the denominators'
   expect rate(parts, 5, Rules { ..usual, ceiling: 99.995 }) fails :ceiling_needs_rounding
   expect rate(parts, 5, usual) fails :denominator_too_large
   expect rate(parts[..2], 5, usual) fails :weights_above_one
+}
+
+test "the mark's problem comes after the ceiling's and the weights'" {
+  rules = Rules { ..usual, passing_mark: 700 }
+  slip = Part { score: 650, weight: Weight(1, 10) }
+  short = [slip, Part { score: 60, weight: Weight(8, 10) }]
+  whole = [slip, Part { score: 60, weight: Weight(9, 10) }]
+  expect rate(short, 5, rules) fails :weights_below_one
+  expect rate(whole, 5, rules) fails :mark_above_ceiling
+  expect rate(whole, 5, Rules { ..rules, ceiling: 99.995 }) fails :ceiling_needs_rounding
+}
+
+test "a mark of 69.5 passes everyone who reads 70, at whole numbers and half up" {
+  rules = Rules { ..usual, passing_mark: 69.5, rounding: Rounding { places: 0, mode: :half_up } }
+  expect summary(rate(equal_parts([69.5]), 0, rules)) == "69.5 passed, +0, 70"
+  expect summary(rate(equal_parts([69.499999]), 0, rules)) == "69.499999 failed, +0, 69"
 }
 
 test "a mark may have more places than the rounding keeps" {

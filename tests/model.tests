@@ -42,7 +42,7 @@ fn Fraction.matches(self, amount: ExactPoints) -> Bool {
     and amount.remainder.gcd(amount.divisor) == 1
 }
 
-fn expect_model(parts: [Part], preference: Points, rules: Rules) {
+fn expect_rating(parts: [Part], preference: Points, rules: Rules) {
   var unaugmented = fraction(0, 1)
   for part in parts {
     weight = fraction(part.weight.numerator, part.weight.denominator)
@@ -61,6 +61,17 @@ fn expect_model(parts: [Part], preference: Points, rules: Rules) {
   expect applied.matches(rating.points_applied)
   expect total.rounded(rules.rounding).matches(ExactPoints.of(rating.augmented))
   expect ratings.rate(parts.reversed(), preference, rules) == rating
+}
+
+// Input that's refused is then put right, so that every draw tests the arithmetic too.
+fn expect_model(parts: [Part], preference: Points, drawn: Rules) {
+  var rules = drawn
+  if of_points(rules.ceiling).is_below(of_points(rules.passing_mark)) {
+    expect ratings.rate(parts, preference, rules) fails :mark_above_ceiling
+    rules.passing_mark = rules.ceiling
+  }
+
+  expect_rating(parts, preference, rules)
 }
 
 // Gives each score its share of the whole, in lowest terms so that the denominators differ.

@@ -76,6 +76,8 @@ test "a refusal says what was wrong" {
     == "the weights have no common denominator below 2^63"
   expect refusal([Weight(1, 1)], Rules { ..usual, ceiling: 99.995 })
     == "the ceiling has more decimal places than the rounding rule keeps"
+  expect refusal([Weight(1, 1)], Rules { ..usual, passing_mark: 700 })
+    == "the passing mark is above the ceiling"
 }
 
 test "no two problems have the same words" {

@@ -11,7 +11,7 @@ fn main() {
   rules = Rules { passing_mark: 70, ceiling: 100, rounding: Rounding { places: 2, mode: :half_up } }
   parts = [
     Part { score: 82, weight: Weight(2, 3) },
-    Part { score: 91.5, weight: Weight(1, 3) },
+    Part { score: 91.5, weight: Weight(1, 3), maximum: 110 },  // This part has extra credit.
   ]
 
   rating = ratings.rate(parts, 5, rules)  // This candidate has 5 preference points.
@@ -27,22 +27,24 @@ demo/main.stet rates five candidates, some of them at the mark and the ceiling. 
 | Type | What it holds |
 |-|-|
 | `Points` | A score, a mark or a final rating, with six decimal places, from 0 to about 9 trillion. Read one from input with `ratings.read_points("87.25")`, which returns none if it can't do so exactly. |
+| `Part` | A `score`, a `weight` and an optional `maximum`, which is the highest score that's accepted. A part that states none has the ceiling as its maximum. |
 | `Weight` | A fraction from 0 to 1. Write 30% as `Weight(30, 100)`. That call panics if the fraction is out of range, so for input use `Weight.of`, which returns none instead. |
 | `Rounding` | 0 to 6 `places`, and a `mode`: `:half_up`, `:half_down`, `:half_even`, `:up` (or `:ceiling`) or `:down` (or `:floor`). |
 | `ExactPoints` | The unaugmented rating, or the points applied, which are never rounded. It's `truncated`, plus `remainder / divisor` of a millionth. It prints with `...` if it goes on past six places. |
 
 **Go by `passed`, and not by the final rating.** The mark is compared with the exact rating, so 69.996 fails a mark of 70 although it rounds to 70.00. `points_applied` counts only the points that fit under the ceiling, before any rounding.
 
-**Check each score before you pass it in.** Scores have to be on the same scale as the passing mark, and `rate` doesn't know a part's maximum. It takes 18 out of 20 as 18, and 650 typed for 65.0 as 650.
+**State a part's `maximum` if it isn't the ceiling.** It may be lower, as when parts are marked out of 100 and preference points can lift a rating to 110, or higher, for extra credit. It's only a limit, and doesn't scale the score: 18 with a maximum of 20 counts as 18. So scores have to be on the same scale as the passing mark. A slip that stays within the maximum, such as 6.5 for 65, isn't noticed.
 
-`rate` fails with a `Problem` in these cases:
+`rate` fails with a `Problem` in these cases. If several apply, it gives the first.
 
 | Problem | Why |
 |-|-|
-| `:weights_below_one`, `:weights_above_one` | The weights don't add up to exactly 1, or there are no parts. |
-| `:denominator_too_large` | The weights' denominators, as written, have no common multiple below 2^63, so the sum might not fit in 128 bits. |
 | `:ceiling_needs_rounding` | The ceiling has more places than the rule keeps, as 99.95 does with one place. |
+| `:denominator_too_large` | The weights' denominators, as written, have no common multiple below 2^63, so the sum might not fit in 128 bits. |
+| `:weights_below_one`, `:weights_above_one` | The weights don't add up to exactly 1, or there are no parts. |
 | `:mark_above_ceiling` | The passing mark is above the ceiling, as with 700 typed for 70.0. |
+| `:score_above_maximum` | A score is above its part's maximum, as with 650 typed for 65.0, even if that part's weight is 0. |
 
 ## What's proved
 For all inputs, assuming the claims of Stet's standard library, and that time and memory don't run out:
@@ -57,7 +59,7 @@ For all inputs, assuming the claims of Stet's standard library, and that time an
 - Listing the parts in another order gives the same rating, or the same refusal.
 - Writing a weight another way, as 30/100 for 3/10, gives the same rating, unless the new denominators are refused as too large.
 - Preference points never change who passes, and having more never lowers a final rating.
-- Raising scores, with all else the same, never costs a pass or lowers a final rating.
+- Raising scores up to their maximums, with all else the same, never costs a pass or lowers a final rating.
 - The unaugmented rating is between the lowest score and the highest. Whoever meets the mark in every part passes, and whoever misses it in every part fails.
 - A candidate who passes never ends up below the mark, if the mark needs no rounding.
 

@@ -10,7 +10,12 @@ import ./proofs/euclid
 // A part's share of the rating, from 0 to 1. A third is `Weight(1, 3)`, and 30% `Weight(30, 100)`.
 pub data Weight { numerator: Int, denominator: Int } where is_share(numerator, denominator)
 
-pub data Part { score: Points, weight: Weight }
+pub data Part {
+  score: Points,
+  weight: Weight,
+  // The highest score that's accepted, or none for the ceiling. It doesn't scale the score.
+  maximum: Points? = none,
+}
 
 fn is_share(numerator: Int, denominator: Int) -> Bool {
   // Every claim about a Weight covers just the fractions that this lets in.

@@ -6,6 +6,7 @@ pub type Problem =
   | denominator_too_large
   | ceiling_needs_rounding
   | mark_above_ceiling
+  | score_above_maximum
 
 pub Problem is Shown {
   fn text(self) -> Text {
@@ -15,6 +16,8 @@ pub Problem is Shown {
       :denominator_too_large => "the weights have no common denominator below 2^63"
       :ceiling_needs_rounding => "the ceiling has more decimal places than the rounding rule keeps"
       :mark_above_ceiling => "the passing mark is above the ceiling"
+      :score_above_maximum =>
+        "a score is above its part's maximum, or above the ceiling if the part states none"
     }
   }
 }

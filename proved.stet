@@ -12,6 +12,7 @@ import ./ratings { ExactPoints, Part, Points, Rating, Rounding, Rules, Weight, r
 // so this one starts from plain numbers, and stops being true if a type or a `require` is narrowed.
 pub proof fn a_valid_exam_is_rated(
   scores: (Int, Int),
+  maximum: Int,
   share: Int,
   whole: Int,
   preference: Int,
@@ -20,16 +21,21 @@ pub proof fn a_valid_exam_is_rated(
   places: Int,
   mode: Round,
 ) {
-  require every millionths in [scores.0, scores.1, preference, mark, ceiling] {
+  require every millionths in [scores.0, scores.1, maximum, preference, mark, ceiling] {
     0 <= millionths <= Int.max_value()
   }
 
   require 0 <= share <= whole, 1 <= whole <= Int.max_value()
   require 0 <= places <= 6, ceiling % pow10(6 - places) == 0, mark <= ceiling
+  require scores.0 <= ceiling, scores.1 <= maximum
 
   spec exam = [
     Part { score: Points.units(scores.0), weight: Weight(share, whole) },
-    Part { score: Points.units(scores.1), weight: Weight(whole - share, whole) },
+    Part {
+      score: Points.units(scores.1),
+      weight: Weight(whole - share, whole),
+      maximum: Points.units(maximum),
+    },
   ]
 
   spec rules = Rules {
@@ -77,10 +83,11 @@ pub proof fn spelling_is_ignored(a: [Part], b: [Part], preference: Points, rules
   sum_ignores_spelling(a, b)
 }
 
-// Whether the scores are the same, and the weights have the same values.
+// Whether the scores and their maximums are the same, and the weights have the same values.
 pub spec fn is_same_exam(a: [Part], b: [Part]) -> Bool {
   a.size == b.size and every at in 0..a.size {
     a[at].score == b[at].score
+      and a[at].maximum == b[at].maximum
       and a[at].weight.numerator * b[at].weight.denominator
         == b[at].weight.numerator * a[at].weight.denominator
   }
@@ -159,14 +166,14 @@ pub proof fn a_clear_result_stands(exam: [Part], preference: Points, rules: Rule
 }
 
 // Nobody is overtaken by a candidate with the same preference who did no better in any part. So
-// winning an appeal on one score never costs a pass, or lowers a rating.
+// winning an appeal on one score, up to its maximum, never costs a pass, or lowers a rating.
 pub proof fn better_scores_never_hurt(
   worse: [Part],
   better: [Part],
   preference: Points,
   rules: Rules,
 ) {
-  require is_no_better(worse, better)
+  require is_no_better(worse, better), ratings.are_within_maximums(better, rules.ceiling)
   claim if rate(worse, preference, rules) returns lower {
     lower.augmented <= rate(better, preference, rules).augmented
       and (not lower.passed or rate(better, preference, rules).passed)

@@ -43,6 +43,8 @@ pub fn rate(parts: [Part], preference: Points, rules: Rules) -> Rating fails Pro
     fails refusal
   } else if rules.passing_mark > rules.ceiling {
     fails :mark_above_ceiling
+  } else if not are_within_maximums(parts, rules.ceiling) {
+    fails :score_above_maximum
   } else {
     succeeds and result.unaugmented == exam.weighted_sum(parts)
   }
@@ -59,6 +61,9 @@ pub fn rate(parts: [Part], preference: Points, rules: Rules) -> Rating fails Pro
 
   // With 700 typed for a mark of 70.0, everyone would fail, with no warning.
   if rules.passing_mark > rules.ceiling { fail :mark_above_ceiling }
+
+  // With 650 typed for a score of 65.0, a candidate who failed could pass.
+  if parts.any(part => part.score > (part.maximum else rules.ceiling)) { fail :score_above_maximum }
 
   // Points are whole millionths, so the remainder can't change a >= against them.
   passed = unaugmented.truncated >= rules.passing_mark
@@ -87,6 +92,13 @@ pub fn rate(parts: [Part], preference: Points, rules: Rules) -> Rating fails Pro
   prove rules.rounding.gives(augmented, exact_total, divisor)
 
   Rating { unaugmented, passed, points_applied, augmented }
+}
+
+// Whether no score is above its part's maximum, which is the ceiling unless the part states one.
+pub spec fn are_within_maximums(parts: [Part], ceiling: Points) -> Bool {
+  every part in parts {
+    if part.maximum is some(stated) { part.score <= stated } else { part.score <= ceiling }
+  }
 }
 
 // Whether the rest of a rating follows from the unaugmented one, in exact arithmetic.

@@ -54,7 +54,8 @@ test "only the points that fit under the ceiling are applied" {
 }
 
 test "a rating that starts above the ceiling is held to it" {
-  expect summary(rate(equal_parts([104]), 5, usual)) == "104 passed, +0, 100"
+  extra_credit = Part { score: 104, weight: Weight(1, 1), maximum: 110 }
+  expect summary(rate([extra_credit], 5, usual)) == "104 passed, +0, 100"
 }
 
 test "a mark may equal the ceiling, and one above it is refused" {
@@ -121,7 +122,7 @@ test "of several problems, the ceiling's comes first, and then the denominators'
   expect rate(parts[..2], 5, usual) fails :weights_above_one
 }
 
-test "the mark's problem comes after the ceiling's and the weights'" {
+test "the mark's problem comes after the ceiling's and the weights', and before the score's" {
   rules = Rules { ..usual, passing_mark: 700 }
   slip = Part { score: 650, weight: Weight(1, 10) }
   short = [slip, Part { score: 60, weight: Weight(8, 10) }]
@@ -149,10 +150,56 @@ test "a mark that needs rounding can be passed with a final rating below it" {
   expect summary(rate(equal_parts([69.4]), 0, rules)) == "69.4 failed, +0, 69"
 }
 
-test "a raw score above the ceiling counts in full" {
+test "a slip of the point is refused, and counts in full only if the maximum allows it" {
+  slip = Part { score: 650, weight: Weight(1, 10) }
   rest = Part { score: 60, weight: Weight(9, 10) }
-  expect summary(rate([Part { score: 650, weight: Weight(1, 10) }, rest], 5, usual))
-    == "119 passed, +0, 100"
+  expect rate([slip, rest], 5, usual) fails :score_above_maximum
+  expect summary(rate([Part { ..slip, score: 65 }, rest], 5, usual)) == "60.5 failed, +0, 60.5"
+  expect summary(rate([Part { ..slip, maximum: 650 }, rest], 5, usual)) == "119 passed, +0, 100"
+}
+
+test "a score may equal its maximum, and a millionth more is refused" {
+  full = Part { score: 100, weight: Weight(1, 3), maximum: each<Points?>(none, 100) }
+  rest = Part { score: 60, weight: Weight(2, 3) }
+  expect summary(rate([full, rest], 5, usual)) == "73.333333... passed, +5, 78.33"
+  expect rate([Part { ..full, score: 100.000001 }, rest], 5, usual) fails :score_above_maximum
+}
+
+test "a maximum above the ceiling allows extra credit, in its own part only" {
+  first = Part { score: 108, weight: Weight(1, 2) }
+  second = Part { score: 96, weight: Weight(1, 2) }
+  expect summary(rate([Part { ..first, maximum: 110 }, second], 5, usual)) == "102 passed, +0, 100"
+  expect rate([first, Part { ..second, maximum: 110 }], 5, usual) fails :score_above_maximum
+}
+
+test "a maximum may be below the ceiling" {
+  rules = Rules { ..usual, ceiling: 110 }
+  parts = equal_parts([105, 80])
+  expect summary(rate(parts, 10, rules)) == "92.5 passed, +10, 102.5"
+  expect rate(
+    parts.map(part => Part { ..part, maximum: 100 }),
+    10,
+    rules,
+  ) fails :score_above_maximum
+}
+
+test "a part with no weight still has a maximum" {
+  whole = Part { score: 80, weight: Weight(1, 1) }
+  unweighted = Part { score: 101, weight: Weight(0, 1) }
+  expect rate([whole, unweighted], 5, usual) fails :score_above_maximum
+  expect rate([unweighted, whole], 5, usual) fails :score_above_maximum
+}
+
+test "a maximum of 0 is a limit like any other" {
+  whole = Part { score: 80, weight: Weight(1, 1) }
+  blank = Part { score: 0, weight: Weight(0, 1), maximum: 0 }
+  expect summary(rate([whole, blank], 5, usual)) == "80 passed, +5, 85"
+  expect rate([whole, Part { ..blank, score: 0.000001 }], 5, usual) fails :score_above_maximum
+}
+
+test "a maximum doesn't scale the score" {
+  part = Part { score: 18, weight: Weight(1, 1), maximum: 20 }
+  expect summary(rate([part], 5, usual)) == "18 failed, +0, 18"
 }
 
 test "denominators are refused as they're written, even if they would reduce" {

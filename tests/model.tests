@@ -63,6 +63,10 @@ fn expect_rating(parts: [Part], preference: Points, rules: Rules) {
   expect ratings.rate(parts.reversed(), preference, rules) == rating
 }
 
+fn is_over(part: Part, rules: Rules) -> Bool {
+  of_points(part.maximum else rules.ceiling).is_below(of_points(part.score))
+}
+
 // Input that's refused is then put right, so that every draw tests the arithmetic too.
 fn expect_model(parts: [Part], preference: Points, drawn: Rules) {
   var rules = drawn
@@ -71,15 +75,26 @@ fn expect_model(parts: [Part], preference: Points, drawn: Rules) {
     rules.passing_mark = rules.ceiling
   }
 
-  expect_rating(parts, preference, rules)
+  if parts.any(part => is_over(part, rules)) {
+    expect ratings.rate(parts, preference, rules) fails :score_above_maximum
+    expect ratings.rate(parts.reversed(), preference, rules) fails :score_above_maximum
+  }
+
+  allowed = parts.map(part => if is_over(part, rules) {
+    Part { ..part, maximum: part.score }
+  } else {
+    part
+  })
+
+  expect_rating(allowed, preference, rules)
 }
 
 // Gives each score its share of the whole, in lowest terms so that the denominators differ.
-fn exam(scores_and_shares: [(Points, Int)]) -> List<Part> {
-  whole = scores_and_shares.sum(((_, share)) => share)
-  scores_and_shares.map(((score, share)) => {
+fn exam(rows: [(Points, Int, Points?)]) -> List<Part> {
+  whole = rows.sum(((_, share, _)) => share)
+  rows.map(((score, share, maximum)) => {
     common = share.gcd(whole)
-    Part { score, weight: Weight(share / common, whole / common) }
+    Part { score, weight: Weight(share / common, whole / common), maximum }
   })
 }
 
@@ -88,15 +103,19 @@ type SmallShare = Int where 1 <= it <= 5
 
 fn quarters(count: Quarters) -> Points { Points.units(count * 250_000) }
 
-// With so few values, a rating often lands on the mark, the ceiling or a tie.
+// With so few values, a rating often lands on the mark, the ceiling or a tie, and a score on
+// its maximum.
 test "small exams match the model" (
-  first: (Quarters, SmallShare),
-  others: List<(Quarters, SmallShare)>,
+  first: (Quarters, SmallShare, Quarters?),
+  others: List<(Quarters, SmallShare, Quarters?)>,
   preference: Quarters,
   mark: Quarters,
   rounding: Rounding,
 ) {
-  parts = exam(([first] + others).map(((score, share)) => (quarters(score), Int(share))))
+  parts = exam(([first] + others).map(((score, share, maximum)) => {
+    (quarters(score), Int(share), maximum.map(count => quarters(count)))
+  }))
+
   rules = Rules { passing_mark: quarters(mark), ceiling: 5, rounding }
   expect_model(parts, quarters(preference), rules)
 }
@@ -105,11 +124,11 @@ test "small exams match the model" (
 type LargeShare = Int where 1 <= it <= 3_074_457_345_618_258_602
 
 test "huge scores and denominators match the model" (
-  drawn: [(Points, LargeShare); 3],
+  drawn: [(Points, LargeShare, Points?); 3],
   preference: Points,
   rules: Rules,
 ) {
-  parts = exam(drawn.map(((score, share)) => (score, Int(share))))
+  parts = exam(drawn.map(((score, share, maximum)) => (score, Int(share), maximum)))
   ceiling =
     Points.units(rules.ceiling.units - rules.ceiling.units % 10.pow(6 - rules.rounding.places))
   if ceiling != rules.ceiling {

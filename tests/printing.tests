@@ -78,6 +78,8 @@ test "a refusal says what was wrong" {
     == "the ceiling has more decimal places than the rounding rule keeps"
   expect refusal([Weight(1, 1)], Rules { ..usual, passing_mark: 700 })
     == "the passing mark is above the ceiling"
+  expect refusal([Weight(1, 1)], Rules { ..usual, ceiling: 79 })
+    == "a score is above its part's maximum, or above the ceiling if the part states none"
 }
 
 test "no two problems have the same words" {

@@ -53,11 +53,14 @@ For all inputs, assuming the claims of Stet's standard library, and that time an
 - The unaugmented rating is exactly the sum of each score times its weight.
 - A candidate passes exactly when that rating meets the mark. They then get all of their preference points that fit under the ceiling, and otherwise none.
 - The final rating is the exact total, held to the ceiling and rounded once by the stated rule. It's never above the ceiling.
-- `rate` fails in just the cases above, and never panics.
+- `rate` fails in just the cases above, in that order, and never panics.
+- No rating is ever given from a score above its part's maximum, or against a mark above the ceiling.
+- The unaugmented rating is above the ceiling only if some part's maximum is. Whoever reaches the ceiling without preference points passes.
 
 **Fairness**
 - Listing the parts in another order gives the same rating, or the same refusal.
 - Writing a weight another way, as 30/100 for 3/10, gives the same rating, unless the new denominators are refused as too large.
+- Stating, changing or dropping a maximum never changes a rating, so long as each score is still within its own.
 - Preference points never change who passes, and having more never lowers a final rating.
 - Raising scores up to their maximums, with all else the same, never costs a pass or lowers a final rating.
 - The unaugmented rating is between the lowest score and the highest. Whoever meets the mark in every part passes, and whoever misses it in every part fails.

@@ -63,6 +63,50 @@ pub proof fn any_input_is_answered(
   claim rule.format(points) returns _
 }
 
+// A slip of the point never decides a result, wherever its part is listed and whatever its weight.
+pub proof fn a_slip_is_never_rated(exam: [Part], preference: Points, rules: Rules) {
+  claim if rate(exam, preference, rules) returns _ {
+    rules.passing_mark <= rules.ceiling
+      and every part in exam { part.score <= (part.maximum else rules.ceiling) }
+  }
+}
+
+// Nobody fails whose rating reaches the ceiling before any points are added.
+pub proof fn reaching_the_ceiling_passes(exam: [Part], preference: Points, rules: Rules) {
+  claim if rate(exam, preference, rules) returns rating {
+    rating.passed or rating.unaugmented.truncated < rules.ceiling
+  }
+}
+
+// An unaugmented rating is only ever above the ceiling if some part allows extra credit.
+pub proof fn only_extra_credit_tops_the_ceiling(exam: [Part], preference: Points, rules: Rules) {
+  require every part in exam {
+    not (part.maximum is some(stated) and stated > rules.ceiling)
+  }
+
+  claim if rate(exam, preference, rules) returns rating {
+    rating.unaugmented.dividend() <= rules.ceiling.units * rating.unaugmented.divisor
+  }
+
+  if rate(exam, preference, rules) returns _ {
+    rating_is_among_the_scores(exam, 0, rules.ceiling, preference, rules)
+  }
+}
+
+// Stating, changing or dropping a maximum gives the same rating, so long as it admits the score.
+pub proof fn a_maximum_is_only_a_limit(a: [Part], b: [Part], preference: Points, rules: Rules) {
+  require a.size == b.size, ratings.are_within_maximums(b, rules.ceiling)
+  require every at in 0..a.size { a[at].score == b[at].score and a[at].weight == b[at].weight }
+  claim if rate(a, preference, rules) returns rating { rate(b, preference, rules) == rating }
+
+  // Neither sum is above the other, so they're equal.
+  sum_keeps_order(a, b)
+  sum_keeps_order(b, a)
+  if parts.weighted_sum(a) returns sum and parts.weighted_sum(b) returns other {
+    exact.equal_values_are_equal(sum, other)
+  }
+}
+
 // Listing the parts in another order gives the same rating, or the same refusal.
 pub proof fn order_is_ignored(a: [Part], b: [Part], preference: Points, rules: Rules) {
   require is_permutation(a, b)

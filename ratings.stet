@@ -81,6 +81,8 @@ pub fn rate(parts: [Part], preference: Points, rules: Rules) -> Rating fails Pro
   spec exact_total =
     min(unaugmented.dividend() + earned.units * divisor, rules.ceiling.units * divisor)
   prove passed == (unaugmented.dividend() >= rules.passing_mark.units * divisor)
+
+  // The points applied are what the total adds to the unaugmented rating.
   prove points_applied.is_quotient(max(exact_total - unaugmented.dividend(), 0), divisor)
   prove if unaugmented.truncated >= rules.ceiling - earned {
     exact_total == rules.ceiling.units * divisor and augmented == rules.ceiling

@@ -179,6 +179,8 @@ proof fn finals_keep_order(lower: Rating, higher: Rating, preference: Points, ru
 
   // The two totals have different divisors, so each is scaled by the other's.
   rounding_ignores_scale(rules.rounding, lower.augmented, low, low_divisor, high_divisor)
+
+  // Then both are over the same divisor, and can be compared.
   rounding_ignores_scale(rules.rounding, higher.augmented, high, high_divisor, low_divisor)
   rounding_keeps_order(
     rules.rounding,

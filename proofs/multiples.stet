@@ -13,6 +13,8 @@ proof fn lcm_divides_common_multiple(a: Int, b: Int, multiple: Int) {
   // Bezout's identity says how many times the least common multiple goes into `multiple`.
   prove common % divisor == 0
   spec times = (x * (multiple / b) + y * (multiple / a)) * (common / divisor)
+
+  // This is that identity, scaled to `common` and multiplied by `multiple`.
   prove multiple * common == times * a * b
   multiply_both_sides(a, a / common * common, times * b)
   division_is_unique(multiple, a / common * b, times, 0)

@@ -77,7 +77,7 @@ For all inputs, assuming the claims of Stet's standard library, and that time an
 - `read_points` is compared with a separate reader, on short texts, on long numbers, and on numbers with a stray character.
 - A printed rating reads back the same, at any number of places.
 - The words of each `Problem` are tested against the mistake that causes it.
-- `rate` is compared with a model in fractions of any size, and is run on an exam of ten million parts. Its speed isn't proved.
+- `rate` is compared with a model in fractions of any size, and is run on an exam of ten million parts, with and without a slip in the last. Its speed isn't proved.
 - The example above is run from a separate project, and the demo's output is tested.
 
 The range of a `Weight`, a `Points` or a `places` that your own code builds is checked at run time, and one that's out of range panics.

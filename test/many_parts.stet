@@ -9,7 +9,7 @@ fn main() -> u8 {
   rules = Rules { passing_mark: 70, ceiling: 100, rounding: Rounding { places: 2, mode: :half_up } }
 
   // The scores rise from 65 by a millionth each, so their mean is half a millionth under the mark.
-  parts = List.filled_by(count, at => Part {
+  var parts = List.filled_by(count, at => Part {
     score: Points.units(65_000_000 + at),
     weight: Weight(1, count),
   })
@@ -17,5 +17,13 @@ fn main() -> u8 {
   rating = ratings.rate(parts, 5, rules)
   found = "{rating.unaugmented} {rating.passed} {rules.rounding.format(rating.augmented)}"
   Console.print(found)
-  if found == "69.999999... false 70.00" { 0 } else { 1 }
+  if found != "69.999999... false 70.00" { return 1 }
+
+  // A slip is found even in the very last part.
+  parts[count - 1].score = 750
+  _ = ratings.rate(parts, 5, rules) catch problem {
+    return if problem is :score_above_maximum { 0 } else { 1 }
+  }
+
+  1
 }

@@ -63,8 +63,8 @@ pub proof fn any_input_is_answered(
   claim rule.format(points) returns _
 }
 
-// A slip of the point never decides a result, wherever its part is listed and whatever its weight.
-pub proof fn a_slip_is_never_rated(exam: [Part], preference: Points, rules: Rules) {
+// A score or a mark that's too high never decides a result, even in a part that has no weight.
+pub proof fn too_high_is_never_rated(exam: [Part], preference: Points, rules: Rules) {
   claim if rate(exam, preference, rules) returns _ {
     rules.passing_mark <= rules.ceiling
       and every part in exam { part.score <= (part.maximum else rules.ceiling) }

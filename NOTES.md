@@ -15,6 +15,12 @@ None.
 9. My scores are read exactly or refused, and printing my rating never rounds it again.
 10. No rating is ever given from a score above its part's maximum, or against a mark above the ceiling.
 11. A maximum is only a limit. It never scales my score, or changes a rating that's given.
+12. On a list, or among those who failed, I have just the rating that I'd get alone.
+13. A list is made whole or not at all, and a refusal for its candidates names everyone at fault.
+14. My rank is one more than the number who rank above me, by final rating and then by the stated tie-breaks.
+15. Nobody is passed over: a certificate that names someone names every available candidate ranked as high or higher, and never anyone who failed.
+16. A better score, up to its maximum, or more preference points never worsens my rank or takes me off a certificate.
+17. The order in which candidates are given changes no list, certificate or refusal.
 
 ## Other rules
 The owner has settled these:
@@ -27,9 +33,14 @@ The owner has settled these:
 - A part's maximum is the one that it states, above or below the ceiling, or else the ceiling. It applies even where the part's weight is 0.
 - A score may equal its maximum, and a mark may equal the ceiling.
 - If several refusals apply, the ceiling's comes first, then the denominators', the weights' sum, the mark's and the score's.
+- The preference tie-break goes by the points that a candidate is entitled to, even if they don't fit under the ceiling.
+- Within a rank, among those who failed, and in a refusal, candidates come in order of identifier. Identifiers are compared exactly, by character code, so B10 comes before B9.
+- A certificate never splits a tie, so it may have more names than were asked for.
 
 These follow from how the package is built:
 - An unaugmented rating that extra credit takes above the ceiling is reported as it is. The final rating is the ceiling, and no points are applied.
 - A candidate who fails still gets a final rating, rounded and held to the ceiling like any other.
 - A part may have a weight of 0.
 - `read_points` takes a sign, an exponent of up to three digits, a point at either end and zeros past the sixth place, as in "+5", "1e2", ".5" and "87.2500000". It refuses anything else, including a comma or a space, so "87,5" is never read as 87 or 875.
+- Any text is an identifier, even an empty one. Case, spaces and how an accent is encoded all count, so "a", "A" and "A " are three candidates.
+- A tie-break may be stated twice, which changes nothing, and may pick a part whose weight is 0.

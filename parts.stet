@@ -17,6 +17,10 @@ pub data Part {
   maximum: Points? = none,
 }
 
+internal fn Part.is_above_maximum(self, ceiling: Points) -> Bool {
+  @score > (@maximum else ceiling)
+}
+
 fn is_share(numerator: Int, denominator: Int) -> Bool {
   // Every claim about a Weight covers just the fractions that this lets in.
   claim result == (denominator > 0 and numerator >= 0 and numerator <= denominator)

@@ -63,7 +63,7 @@ pub fn rate(parts: [Part], preference: Points, rules: Rules) -> Rating fails Pro
   if rules.passing_mark > rules.ceiling { fail :mark_above_ceiling }
 
   // With 650 typed for a score of 65.0, a candidate who failed could pass.
-  if parts.any(part => part.score > (part.maximum else rules.ceiling)) { fail :score_above_maximum }
+  if parts.any(part => part.is_above_maximum(rules.ceiling)) { fail :score_above_maximum }
 
   // Points are whole millionths, so the remainder can't change a >= against them.
   passed = unaugmented.truncated >= rules.passing_mark

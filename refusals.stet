@@ -1,0 +1,38 @@
+// Why a list was refused.
+
+import json
+import ./problem { Problem }
+
+pub type ListProblem =
+  // The rules or the weights are wrong, whoever the candidates are.
+  | exam(Problem)
+  // Each identifier that's at fault is here once, in order.
+  | candidates_at_fault(List<Fault>)
+
+pub data Fault { id: Text, reason: Reason }
+
+pub type Reason = repeated_id | wrong_number_of_scores | score_above_maximum
+
+pub ListProblem is Shown {
+  fn text(self) -> Text {
+    match self {
+      :exam(problem) => "{problem}"
+      :candidates_at_fault(faults) => faults.map(fault => "{fault}").join("; ")
+    }
+  }
+}
+
+// An identifier is any text, so without quotes a blank one, or a stray space, couldn't be seen.
+pub Fault is Shown {
+  fn text(self) -> Text { "candidate {json.quote(@id)}: {@reason}" }
+}
+
+pub Reason is Shown {
+  fn text(self) -> Text {
+    match self {
+      :repeated_id => "the identifier is used more than once"
+      :wrong_number_of_scores => "the number of scores isn't the number of parts"
+      :score_above_maximum => "{Problem.score_above_maximum}"
+    }
+  }
+}

@@ -1,0 +1,82 @@
+// Rates all of the candidates who sat an exam, or none of them.
+
+import ./ratings { Part, Points, Rating, Rules, Weight }
+import ./refusals { Fault, ListProblem, Reason }
+
+// What's the same about a part for every candidate. The fields mean what they do in a Part.
+pub data ExamPart { weight: Weight, maximum: Points? = none }
+
+pub data Candidate {
+  id: Text,
+  // What they're entitled to if they pass, which may be 0.
+  preference: Points,
+  // A score for each of the exam's parts, in the same order.
+  scores: List<Points>,
+}
+
+pub data Rated { candidate: Candidate, rating: Rating }
+
+pub fn ExamPart.scored(self, score: Points) -> Part {
+  Part { score, weight: @weight, maximum: @maximum }
+}
+
+// Refuses rules or weights that `rate` would. No score of 0 is above its maximum, so whatever is
+// wrong with a blank paper is wrong with the exam.
+pub fn check_exam(exam: [ExamPart], rules: Rules) fails ListProblem {
+  _ = ratings.rate(exam.map(part => part.scored(0)), 0, rules) catch problem { fail :exam(problem) }
+}
+
+// Returns the candidates in order of identifier, each with the rating that they'd get alone.
+pub fn rate_all(exam: [ExamPart], candidates: [Candidate], rules: Rules) -> List<Rated>
+    fails ListProblem {
+  faults = find_faults(exam, candidates, rules.ceiling)
+  if not faults.is_empty() { fail :candidates_at_fault(faults) }
+
+  var rated = List<Rated>()
+  for candidate in candidates.sorted_by(candidate => candidate.id[..]) {
+    rating = ratings.rate(paper(exam, candidate), candidate.preference, rules) catch problem {
+      fail :exam(problem)
+    }
+
+    rated.push(Rated { candidate, rating })
+  }
+
+  rated
+}
+
+// The candidate's scores with their weights and maximums, as `rate` takes them.
+pub fn paper(exam: [ExamPart], candidate: Candidate) -> List<Part> {
+  proved require candidate.scores.size == exam.size
+
+  List.filled_by(exam.size, at => exam[at].scored(candidate.scores[at]))
+}
+
+// Returns each identifier that's at fault once, in order.
+fn find_faults(exam: [ExamPart], candidates: [Candidate], ceiling: Points) -> List<Fault> {
+  var uses = Map<Text, Int>()
+  for candidate in candidates { uses.increment(candidate.id) }
+
+  var faults = candidates.filter_map(candidate => {
+    reason = try first_reason(exam, candidate, uses.get(candidate.id) != 1, ceiling)
+    Fault { id: candidate.id, reason }
+  })
+
+  faults.sort_by(fault => fault.id[..])
+  faults.dedup()
+  faults
+}
+
+fn first_reason(
+  exam: [ExamPart],
+  candidate: Candidate,
+  is_repeated: Bool,
+  ceiling: Points,
+) -> Reason? {
+  if is_repeated { return :repeated_id }
+  if candidate.scores.size != exam.size { return :wrong_number_of_scores }
+  if paper(exam, candidate).any(part => part.is_above_maximum(ceiling)) {
+    return :score_above_maximum
+  }
+
+  none
+}

@@ -1,0 +1,99 @@
+import ./ratings { Points, Rounding, Weight }
+
+const usual = Rules {
+  passing_mark: 70,
+  ceiling: 100,
+  rounding: Rounding { places: 2, mode: :half_up },
+}
+
+// A written test and an oral.
+const exam = [ExamPart { weight: Weight(2, 3) }, ExamPart { weight: Weight(1, 3) }]
+
+fn sat(id: Str, scores: [Points], preference: Points = 0) -> Candidate {
+  Candidate { id, preference, scores }
+}
+
+const nine: List<Candidate> = [
+  sat("A", [90, 90]),
+  sat("B", [85, 85], 5),
+  sat("C", [96, 78]),
+  sat("D", [90, 89.99]),
+  sat("E", [70, 69.99], 10),
+  sat("F", [70, 70]),
+  sat("G", [99, 99], 5),
+  sat("H", [95, 95], 5),
+  sat("I", [98, 98], 10),
+]
+
+const with_faults: List<Candidate> =
+  nine + [sat("K", [650, 60]), sat("J", [80]), sat("A", [90, 900])]
+
+fn ranks(entries: [Entry]) -> Text { entries.map(entry => "{entry.rank} {entry.id}").join(", ") }
+
+fn summary(id: Str, rating: Rating) -> Text {
+  "{id} {rating.unaugmented} {usual.rounding.format(rating.augmented)}"
+}
+
+// Starts from the mistake, so that the words are checked against what really caused them.
+fn refusal(candidates: [Candidate], rules: Rules) -> Text {
+  _ = make_list(exam, candidates, rules) catch problem { return "{problem}" }
+  "not refused"
+}
+
+test "equal final ratings share a rank, and whoever failed has none" {
+  list = make_list(exam, nine, usual)
+  expect ranks(list.ranked) == "1 G, 1 H, 1 I, 4 A, 4 B, 4 C, 4 D, 8 F"
+  expect list.failed.map(one => summary(one.id, one.rating)) == ["E 69.996666... 70.00"]
+  expect make_list(exam, nine.reversed(), usual) == list
+}
+
+test "each entry has the candidate's own rating" {
+  expect make_list(exam, nine, usual).ranked.map(entry => summary(entry.id, entry.rating)) == [
+    "G 99 100.00",
+    "H 95 100.00",
+    "I 98 100.00",
+    "A 90 90.00",
+    "B 85 90.00",
+    "C 90 90.00",
+    "D 89.996666... 90.00",
+    "F 70 70.00",
+  ]
+}
+
+test "with no passes the list is empty, and those who failed are in order of identifier" {
+  list = make_list(exam, [sat("B9", [69, 69], 10), sat("C", [60, 60]), sat("B10", [0, 0])], usual)
+  expect list.ranked.is_empty()
+  expect list.failed.map(one => one.id) == ["B10", "B9", "C"]
+}
+
+test "with no candidates the list is empty, but the exam is still checked" {
+  list = make_list(exam, [], usual)
+  expect list.ranked.is_empty() and list.failed.is_empty()
+  expect make_list([exam[1], exam[1]], [], usual) fails :exam(:weights_below_one)
+}
+
+test "a refusal names everyone at fault, each with their first reason" {
+  given = each(with_faults, with_faults.reversed())
+  faults: List<Fault> = [
+    Fault { id: "A", reason: :repeated_id },
+    Fault { id: "J", reason: :wrong_number_of_scores },
+    Fault { id: "K", reason: :score_above_maximum },
+  ]
+
+  expect make_list(exam, given, usual) fails ListProblem.candidates_at_fault(faults)
+}
+
+test "the exam's problem comes before the candidates'" {
+  rules = Rules { ..usual, passing_mark: 700 }
+  expect make_list(exam, with_faults, rules) fails :exam(:mark_above_ceiling)
+}
+
+test "a list's refusal says what was wrong" {
+  expect refusal([], Rules { ..usual, passing_mark: 700 })
+    == "the passing mark is above the ceiling"
+  expect refusal(with_faults, usual).split_text("; ").list() == [
+    `candidate "A": the identifier is used more than once`,
+    `candidate "J": the number of scores isn't the number of parts`,
+    `candidate "K": a score is above its part's maximum, or above the ceiling if the part states none`,
+  ]
+}

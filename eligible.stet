@@ -12,6 +12,7 @@ import ./roster
 
 pub type ExamPart = roster.ExamPart
 pub type Candidate = roster.Candidate
+pub type TieBreak = ranking.TieBreak
 pub type Entry = ranking.Entry
 pub type ListProblem = refusals.ListProblem
 pub type Fault = refusals.Fault
@@ -30,14 +31,19 @@ pub type EligibleList {
 EligibleList is Equal
 
 // Makes the list whole or not at all, since leaving someone out would make other ranks wrong.
-pub fn make_list(exam: [ExamPart], candidates: [Candidate], rules: Rules) -> EligibleList
-    fails ListProblem {
+pub fn make_list(
+  exam: [ExamPart],
+  tie_breaks: [TieBreak],
+  candidates: [Candidate],
+  rules: Rules,
+) -> EligibleList fails ListProblem {
   roster.check_exam(exam, rules)
+  if not ranking.are_usable(tie_breaks, exam.size) { fail :no_such_part }
 
   everyone = roster.rate_all(exam, candidates, rules)
   failed = everyone.filter(rated => not rated.rating.passed)
   EligibleList {
-    ranked: ranking.rank(everyone.filter(rated => rated.rating.passed)),
+    ranked: ranking.rank(everyone.filter(rated => rated.rating.passed), tie_breaks),
     failed: failed.map(rated => Unranked { id: rated.candidate.id, rating: rated.rating }),
   }
 }

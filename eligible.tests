@@ -35,20 +35,20 @@ fn summary(id: Str, rating: Rating) -> Text {
 }
 
 // Starts from the mistake, so that the words are checked against what really caused them.
-fn refusal(candidates: [Candidate], rules: Rules) -> Text {
-  _ = make_list(exam, candidates, rules) catch problem { return "{problem}" }
+fn refusal(tie_breaks: [TieBreak], candidates: [Candidate], rules: Rules) -> Text {
+  _ = make_list(exam, tie_breaks, candidates, rules) catch problem { return "{problem}" }
   "not refused"
 }
 
 test "equal final ratings share a rank, and whoever failed has none" {
-  list = make_list(exam, nine, usual)
+  list = make_list(exam, [], nine, usual)
   expect ranks(list.ranked) == "1 G, 1 H, 1 I, 4 A, 4 B, 4 C, 4 D, 8 F"
   expect list.failed.map(one => summary(one.id, one.rating)) == ["E 69.996666... 70.00"]
-  expect make_list(exam, nine.reversed(), usual) == list
+  expect make_list(exam, [], nine.reversed(), usual) == list
 }
 
 test "each entry has the candidate's own rating" {
-  expect make_list(exam, nine, usual).ranked.map(entry => summary(entry.id, entry.rating)) == [
+  expect make_list(exam, [], nine, usual).ranked.map(entry => summary(entry.id, entry.rating)) == [
     "G 99 100.00",
     "H 95 100.00",
     "I 98 100.00",
@@ -60,16 +60,40 @@ test "each entry has the candidate's own rating" {
   ]
 }
 
+test "ties are broken in the order stated" {
+  given = each(nine, nine.reversed())
+  expect ranks(make_list(exam, [:preference, :unaugmented], given, usual).ranked)
+    == "1 I, 2 G, 3 H, 4 B, 5 A, 5 C, 7 D, 8 F"
+
+  expect ranks(make_list(exam, [:unaugmented, :score(0)], given, usual).ranked)
+    == "1 G, 2 I, 3 H, 4 C, 5 A, 6 D, 7 B, 8 F"
+}
+
+test "a third of a millionth breaks a tie, and equal sums of different scores don't" {
+  three = [sat("B9", [80, 80]), sat("B10", [80.000001, 79.999998]), sat("Z", [80, 80.000001])]
+  list = make_list(exam, [:unaugmented], three, usual)
+  expect ranks(list.ranked) == "1 Z, 2 B10, 2 B9"
+  expect list.ranked.all(entry => entry.rating.augmented == 80)
+}
+
+test "several parts may be picked, even twice or with no weight" {
+  parts = [ExamPart { weight: Weight(0, 1) }, exam[0], exam[1]]
+  given = [sat("A", [1, 80, 80]), sat("B", [2, 80, 80]), sat("C", [0, 79, 82])]
+  list = make_list(parts, [:score(2), :score(2), :score(0)], given, usual)
+  expect ranks(list.ranked) == "1 C, 2 B, 3 A"
+}
+
 test "with no passes the list is empty, and those who failed are in order of identifier" {
-  list = make_list(exam, [sat("B9", [69, 69], 10), sat("C", [60, 60]), sat("B10", [0, 0])], usual)
+  list =
+    make_list(exam, [], [sat("B9", [69, 69], 10), sat("C", [60, 60]), sat("B10", [0, 0])], usual)
   expect list.ranked.is_empty()
   expect list.failed.map(one => one.id) == ["B10", "B9", "C"]
 }
 
 test "with no candidates the list is empty, but the exam is still checked" {
-  list = make_list(exam, [], usual)
+  list = make_list(exam, [], [], usual)
   expect list.ranked.is_empty() and list.failed.is_empty()
-  expect make_list([exam[1], exam[1]], [], usual) fails :exam(:weights_below_one)
+  expect make_list([exam[1], exam[1]], [], [], usual) fails :exam(:weights_below_one)
 }
 
 test "a refusal names everyone at fault, each with their first reason" {
@@ -80,18 +104,26 @@ test "a refusal names everyone at fault, each with their first reason" {
     Fault { id: "K", reason: :score_above_maximum },
   ]
 
-  expect make_list(exam, given, usual) fails ListProblem.candidates_at_fault(faults)
+  expect make_list(exam, [], given, usual) fails ListProblem.candidates_at_fault(faults)
 }
 
-test "the exam's problem comes before the candidates'" {
+test "the exam's problem comes first, then a tie-break's, and then the candidates'" {
   rules = Rules { ..usual, passing_mark: 700 }
-  expect make_list(exam, with_faults, rules) fails :exam(:mark_above_ceiling)
+  expect make_list(exam, [], with_faults, rules) fails :exam(:mark_above_ceiling)
+  expect make_list(exam, [:score(2)], with_faults, rules) fails :exam(:mark_above_ceiling)
+  expect make_list(exam, [:score(2)], with_faults, usual) fails :no_such_part
+}
+
+test "a tie-break can't pick a missing part, even if it would never be needed" {
+  at = each(Int.min_value(), -1, 2, Int.max_value())
+  expect make_list(exam, [:score(0), :score(at)], [], usual) fails :no_such_part
 }
 
 test "a list's refusal says what was wrong" {
-  expect refusal([], Rules { ..usual, passing_mark: 700 })
+  expect refusal([], [], Rules { ..usual, passing_mark: 700 })
     == "the passing mark is above the ceiling"
-  expect refusal(with_faults, usual).split_text("; ").list() == [
+  expect refusal([:score(2)], [], usual) == "a tie-break picks a part that the exam doesn't have"
+  expect refusal([], with_faults, usual).split_text("; ").list() == [
     `candidate "A": the identifier is used more than once`,
     `candidate "J": the number of scores isn't the number of parts`,
     `candidate "K": a score is above its part's maximum, or above the ceiling if the part states none`,

@@ -107,6 +107,14 @@ pub proof fn equal_values_are_equal(a: ExactPoints, b: ExactPoints) {
   lowest_terms_divide(b.remainder, b.divisor, a.remainder, a.divisor)
 }
 
+// Compares the exact values, however small the difference.
+internal fn ExactPoints.is_above(self, other: ExactPoints) -> Bool {
+  claim result == (@dividend() * other.divisor > other.dividend() * @divisor)
+
+  if @truncated != other.truncated { return @truncated > other.truncated }
+  i128(@remainder) * other.divisor > i128(other.remainder) * @divisor
+}
+
 // The sum mustn't be more than the largest Points.
 internal fn ExactPoints.plus(self, points: Points) -> ExactPoints {
   proved require @truncated.units + points.units <= Int.max_value()

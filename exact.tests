@@ -24,3 +24,12 @@ test "the largest amount survives the largest divisor" {
   amount = quotient(u128.mul_wide(u64(most), u64(most)), most)
   expect amount == ExactPoints.of(Points.units(most))
 }
+
+test "amounts are compared exactly, even with the largest divisors" {
+  most = Int.max_value()
+  lower = quotient(U128 { low: u64(most - 2) }, most - 1)
+  higher = quotient(U128 { low: u64(most - 1) }, most)
+  expect higher.is_above(lower) and not lower.is_above(higher)
+  expect ExactPoints.of(0.000001).is_above(higher)
+  expect not higher.is_above(higher)
+}

@@ -6,6 +6,7 @@ import ./problem { Problem }
 pub type ListProblem =
   // The rules or the weights are wrong, whoever the candidates are.
   | exam(Problem)
+  | no_such_part
   // Each identifier that's at fault is here once, in order.
   | candidates_at_fault(List<Fault>)
 
@@ -17,6 +18,7 @@ pub ListProblem is Shown {
   fn text(self) -> Text {
     match self {
       :exam(problem) => "{problem}"
+      :no_such_part => "a tie-break picks a part that the exam doesn't have"
       :candidates_at_fault(faults) => faults.map(fault => "{fault}").join("; ")
     }
   }

@@ -93,6 +93,7 @@ test "with no passes the list is empty, and those who failed are in order of ide
 test "with no candidates the list is empty, but the exam is still checked" {
   list = make_list(exam, [], [], usual)
   expect list.ranked.is_empty() and list.failed.is_empty()
+  expect list.certify(3, []).is_empty()
   expect make_list([exam[1], exam[1]], [], [], usual) fails :exam(:weights_below_one)
 }
 
@@ -128,4 +129,45 @@ test "a list's refusal says what was wrong" {
     `candidate "J": the number of scores isn't the number of parts`,
     `candidate "K": a score is above its part's maximum, or above the ceiling if the part states none`,
   ]
+}
+
+fn by_preference() -> EligibleList { make_list(exam, [:preference, :unaugmented], nine, usual) }
+
+test "a certificate never splits a tie, and stops where the list does" {
+  list = by_preference()
+  expect ranks(list.certify(3, [])) == "1 I, 2 G, 3 H"
+  expect ranks(list.certify(each(5, 6), [])) == "1 I, 2 G, 3 H, 4 B, 5 A, 5 C"
+  expect list.certify(each(8, 20, Int.max_value()), []) == list.ranked
+}
+
+test "whoever is unavailable makes room, and the rest keep their ranks" {
+  list = by_preference()
+  unavailable = each<List<Text>>(["I", "B"], ["B", "I", "B"])
+  expect ranks(list.certify(3, unavailable)) == "2 G, 3 H, 5 A, 5 C"
+  expect ranks(list.certify(6, ["A"])) == "1 I, 2 G, 3 H, 4 B, 5 C, 7 D"
+  expect list.certify(1, list.ranked.map(entry => entry.id)).is_empty()
+}
+
+test "an unavailable identifier that isn't on the list is named once, even if it failed" {
+  strangers: List<Text> = ["E", "Q"]
+  expect by_preference().certify(3, ["Q", "I", "E", "Q"]) fails CertificateProblem.not_on_list(
+    strangers
+  )
+}
+
+test "a number below 1 is refused first" {
+  number = each(0, -1, Int.min_value())
+  expect by_preference().certify(number, ["Q", "I", "E", "Q"]) fails :number_below_one
+  expect by_preference().certify(number, []) fails :number_below_one
+}
+
+fn certificate_refusal(number: Int, unavailable: [Text]) -> Text {
+  _ = by_preference().certify(number, unavailable) catch problem { return "{problem}" }
+  "not refused"
+}
+
+test "a certificate's refusal says what was wrong" {
+  expect certificate_refusal(0, []) == "the number of names is below 1"
+  expect certificate_refusal(3, ["i", "I ", ""])
+    == `given as unavailable, but not on the list: "", "I ", "i"`
 }

@@ -1,4 +1,4 @@
-// Why a list was refused.
+// Why a list or a certificate was refused.
 
 import json
 import ./problem { Problem }
@@ -13,6 +13,11 @@ pub type ListProblem =
 pub data Fault { id: Text, reason: Reason }
 
 pub type Reason = repeated_id | wrong_number_of_scores | score_above_maximum
+
+pub type CertificateProblem =
+  | number_below_one
+  // Each identifier that was given as unavailable, and isn't on the list, is here once, in order.
+  | not_on_list(List<Text>)
 
 pub ListProblem is Shown {
   fn text(self) -> Text {
@@ -35,6 +40,18 @@ pub Reason is Shown {
       :repeated_id => "the identifier is used more than once"
       :wrong_number_of_scores => "the number of scores isn't the number of parts"
       :score_above_maximum => "{Problem.score_above_maximum}"
+    }
+  }
+}
+
+pub CertificateProblem is Shown {
+  fn text(self) -> Text {
+    match self {
+      :number_below_one => "the number of names is below 1"
+      :not_on_list(ids) => {
+        quoted = ids.map(id => json.quote(id)).join(", ")
+        "given as unavailable, but not on the list: {quoted}"
+      }
     }
   }
 }

@@ -39,7 +39,7 @@ pub fn make_list(
   rules: Rules,
 ) -> EligibleList fails ListProblem {
   roster.check_exam(exam, rules)
-  if not ranking.are_usable(tie_breaks, exam.size) { fail :no_such_part }
+  if not tie_breaks.all(tie_break => tie_break.fits(exam.size)) { fail :no_such_part }
 
   everyone = roster.rate_all(exam, candidates, rules)
   failed = everyone.filter(rated => not rated.rating.passed)

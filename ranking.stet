@@ -14,39 +14,50 @@ pub type TieBreak =
 // A place on the list. The rank is one more than the number who rank above, as in 1, 2, 2, 4.
 pub data Entry { rank: Int, id: Text, rating: Rating }
 
-// Whether an exam of this many parts has every part that's picked.
-pub fn are_usable(tie_breaks: [TieBreak], parts: Int) -> Bool {
-  not tie_breaks.any(tie_break => tie_break is :score(at) and not (0 <= at < parts))
+// A candidate who passed, with the amounts that they're ranked by, most important first.
+data Standing { rated: Rated, amounts: List<ExactPoints> }
+
+// Whether an exam of this many parts has the part that's picked, if one is.
+internal fn TieBreak.fits(self, parts: Int) -> Bool {
+  if self is :score(at) { 0 <= at < parts } else { true }
+}
+
+pub spec fn has_picked_scores(rated: Rated, tie_breaks: [TieBreak]) -> Bool {
+  every tie_break in tie_breaks { tie_break.fits(rated.candidate.scores.size) }
 }
 
 // Returns the best first. The sort is stable, so those who share a rank keep their order.
-pub fn rank(take passed: List<Rated>, tie_breaks: [TieBreak]) -> List<Entry> {
-  passed.sort_with((a, b) => ranks_above(a, b, tie_breaks))
+pub fn rank(passed: [Rated], tie_breaks: [TieBreak]) -> List<Entry> {
+  proved require every rated in passed { has_picked_scores(rated, tie_breaks) }
+
+  var standings = passed.map(rated => Standing { rated, amounts: amounts(rated, tie_breaks) })
+  standings.sort_with((a, b) => is_ahead(a.amounts, b.amounts))
 
   var entries = List<Entry>(), rank = 1
-  for at, rated in passed {
-    if at > 0 and ranks_above(passed[at - 1], rated, tie_breaks) { rank = at + 1 }
-    entries.push(Entry { rank, id: rated.candidate.id, rating: rated.rating })
+  for at, standing in standings {
+    if at > 0 and is_ahead(standings[at - 1].amounts, standing.amounts) { rank = at + 1 }
+    entries.push(Entry { rank, id: standing.rated.candidate.id, rating: standing.rated.rating })
   }
 
   entries
 }
 
-fn ranks_above(a: Rated, b: Rated, tie_breaks: [TieBreak]) -> Bool {
-  if a.rating.augmented != b.rating.augmented { return a.rating.augmented > b.rating.augmented }
+fn amounts(rated: Rated, tie_breaks: [TieBreak]) -> List<ExactPoints> {
+  proved require has_picked_scores(rated, tie_breaks)
 
-  for tie_break in tie_breaks {
-    (mine, theirs) = (amount(a, tie_break), amount(b, tie_break))
-    if mine != theirs { return mine.is_above(theirs) }
-  }
-
-  false
-}
-
-fn amount(rated: Rated, tie_break: TieBreak) -> ExactPoints {
-  match tie_break {
+  [ExactPoints.of(rated.rating.augmented)] + tie_breaks.map(tie_break => match tie_break {
     :preference => ExactPoints.of(rated.candidate.preference)
     :unaugmented => rated.rating.unaugmented
     :score(at) => ExactPoints.of(rated.candidate.scores[at])
+  })
+}
+
+// The first amount that differs decides, as letters do in a dictionary.
+fn is_ahead(mine: [ExactPoints], theirs: [ExactPoints]) -> Bool {
+  for at, amount in mine {
+    other = theirs.get(at) else return true
+    if amount != other { return amount.is_above(other) }
   }
+
+  false
 }

@@ -16,7 +16,7 @@ pub data Candidate {
 
 pub data Rated { candidate: Candidate, rating: Rating }
 
-pub fn ExamPart.scored(self, score: Points) -> Part {
+internal fn ExamPart.scored(self, score: Points) -> Part {
   Part { score, weight: @weight, maximum: @maximum }
 }
 
@@ -29,6 +29,10 @@ pub fn check_exam(exam: [ExamPart], rules: Rules) fails ListProblem {
 // Returns the candidates in order of identifier, each with the rating that they'd get alone.
 pub fn rate_all(exam: [ExamPart], candidates: [Candidate], rules: Rules) -> List<Rated>
     fails ListProblem {
+  claim if succeeds {
+    every rated in result { rated.candidate.scores.size == exam.size }
+  }
+
   faults = find_faults(exam, candidates, rules.ceiling)
   if not faults.is_empty() { fail :candidates_at_fault(faults) }
 

@@ -1,7 +1,7 @@
 // Makes lists of 100,000 and certificates from them, which have to take seconds at most. The claims
 // say nothing of time, and generated lists are short.
 
-import eligible { Candidate, EligibleList, ExamPart, TieBreak }
+import eligible { Candidate, CertificateProblem, EligibleList, ExamPart, TieBreak }
 import ratings { Points, Rounding, Rules, Weight }
 
 const count = 100_000
@@ -52,7 +52,7 @@ fn all_are_at_fault() -> Bool {
 
 fn all_are_strangers() -> Bool {
   strangers = List.filled_by(count, at => id(count + at))
-  _ = list_with(_ => 0).certify(1, strangers.reversed()) catch :not_on_list(ids) {
+  _ = list_with(_ => 0).certify(1, strangers.reversed()) catch CertificateProblem.not_on_list(ids) {
     return ids == strangers
   }
 

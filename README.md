@@ -1,5 +1,5 @@
 # ratings
-A Stet package that rates a candidate from weighted exam parts. The arithmetic is exact, preference points are added only if the unaugmented rating already passes, and only the final rating is rounded. So everyone who works out a rating gets the same one.
+A Stet package that rates a candidate from weighted exam parts. The arithmetic is exact, preference points are added only if the unaugmented rating already passes, and only the final rating is rounded. So everyone who works out a rating gets the same one. It also ranks an exam's candidates on an eligible list, and certifies names from that list.
 
 ## Using it
 Add it to your program with `stet add DIR exams/ratings`, where DIR is this folder.
@@ -22,7 +22,7 @@ fn main() {
 }
 ```
 
-demo/main.stet rates five candidates, some of them at the mark and the ceiling. Build it with `stet build demo/main.stet -o tmp/demo`, and run tmp/demo.
+demo/main.stet rates seven candidates, some of them at the mark and the ceiling, and then makes a list and two certificates. Build it with `stet build demo/main.stet -o tmp/demo`, and run tmp/demo.
 
 | Type | What it holds |
 |-|-|
@@ -45,6 +45,61 @@ demo/main.stet rates five candidates, some of them at the mark and the ceiling. 
 | `:weights_below_one`, `:weights_above_one` | The weights don't add up to exactly 1, or there are no parts. |
 | `:mark_above_ceiling` | The passing mark is above the ceiling, as with 700 typed for 70.0. |
 | `:score_above_maximum` | A score is above its part's maximum, as with 650 typed for 65.0, even if that part's weight is 0. |
+
+## Lists and certificates
+```stet
+import exams/ratings { Rounding, Rules, Weight }
+import exams/ratings/eligible { Candidate, Entry, ExamPart }
+
+fn ranks(entries: [Entry]) -> Text { entries.map(entry => "{entry.rank} {entry.id}").join(", ") }
+
+fn main() {
+  rules = Rules { passing_mark: 70, ceiling: 100, rounding: Rounding { places: 2, mode: :half_up } }
+  exam = [ExamPart { weight: Weight(2, 3) }, ExamPart { weight: Weight(1, 3), maximum: 110 }]
+  candidates = [
+    Candidate { id: "A", preference: 0, scores: [90, 90] },
+    Candidate { id: "B", preference: 5, scores: [85, 85] },
+    Candidate { id: "C", preference: 0, scores: [96, 78] },
+    Candidate { id: "D", preference: 0, scores: [90, 89.99] },
+    Candidate { id: "E", preference: 10, scores: [70, 69.99] },
+  ]
+
+  // All but E have a final rating of 90.00, so the tie-breaks decide.
+  list = eligible.make_list(exam, [:preference, :unaugmented], candidates, rules)
+  Console.print(ranks(list.ranked))  // 1 B, 2 A, 2 C, 4 D
+  Console.print(rules.rounding.format(list.ranked[0].rating.augmented))  // 90.00
+  Console.print(list.failed[0].id)  // E
+
+  // Two names are asked for, but a tie is never split. Then B is hired and C declines.
+  Console.print(ranks(list.certify(2, [])))  // 1 B, 2 A, 2 C
+  Console.print(ranks(list.certify(2, ["B", "C"])))  // 2 A, 4 D
+}
+```
+
+Everyone gets the rating that `rate` gives them alone. `list.ranked` has those who passed, each with a `rank`, an `id` and a `rating`, and `list.failed` has the rest, with no rank. A higher final rating ranks first, and then the tie-breaks apply in the order stated. Candidates who are still equal share a rank, which is one more than the number who rank above.
+
+| `TieBreak` | What wins |
+|-|-|
+| `:preference` | More preference points, whether or not they fit under the ceiling. |
+| `:unaugmented` | A higher exact unaugmented rating, however small the difference. |
+| `:score(0)` | A higher score in the part at that index. **The first part is 0.** |
+
+Within a rank, among those who failed and in a refusal, candidates are in order of identifier. Identifiers are compared exactly, by character code, so B10 comes before B9.
+
+`list.certify(number, unavailable)` gives each available candidate who has fewer than `number` available candidates ranked above them, with their order, rank and rating from the list. So it may give more names than were asked for, or fewer if the list runs out. The list doesn't change, so pass everyone who has been hired or has declined each time.
+
+`make_list` fails with a `ListProblem`, and `certify` with a `CertificateProblem`. Each gives the first that applies, and prints as words that say what's wrong.
+
+| ListProblem | Why |
+|-|-|
+| `:exam(problem)` | `rate` would refuse the ceiling, the denominators, the weights or the mark. This applies even with no candidates. |
+| `:no_such_part` | A tie-break picks a part that the exam doesn't have. |
+| `:candidates_at_fault(faults)` | Each `Fault` has an `id` and the first `reason` that applies to it: `:repeated_id`, `:wrong_number_of_scores` or `:score_above_maximum`. Every identifier that's at fault is named once. |
+
+| CertificateProblem | Why |
+|-|-|
+| `:number_below_one` | The number of names is below 1. |
+| `:not_on_list(ids)` | These were given as unavailable, but failed or never sat the exam. Each is named once. |
 
 ## What's proved
 For all inputs, assuming the claims of Stet's standard library, and that time and memory don't run out:
@@ -78,7 +133,9 @@ For all inputs, assuming the claims of Stet's standard library, and that time an
 - A printed rating reads back the same, at any number of places.
 - The words of each `Problem` are tested against the mistake that causes it.
 - `rate` is compared with a model in fractions of any size, and is run on an exam of ten million parts, with and without a slip in the last. Its speed isn't proved.
-- The example above is run from a separate project, and the demo's output is tested.
+- Lists, certificates and their refusals are compared with a model that ranks by counting, and the words of each refusal are tested.
+- Lists of 100,000 are made and certified from, with all tied and with none, and have to take under 10 seconds. Each takes about a tenth of a second.
+- Each example above is run from a separate project, and the demo's output is tested.
 
 The range of a `Weight`, a `Points` or a `places` that your own code builds is checked at run time, and one that's out of range panics.
 

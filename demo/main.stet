@@ -1,15 +1,8 @@
-// Rates five candidates on an exam of three parts, and prints the results.
+// Rates seven candidates on an exam of three parts, makes the eligible list, and certifies names.
 
-import ratings { Part, Points, Rounding, Rules, Weight }
+import eligible { Candidate, Entry, ExamPart }
+import ratings { Part, Rounding, Rules, Weight }
 import unicode
-
-data Candidate {
-  name: Str,
-  written: Points,
-  interview: Points,
-  practical: Points,
-  preference: Points,
-}
 
 const rules = Rules {
   passing_mark: 70,
@@ -17,16 +10,19 @@ const rules = Rules {
   rounding: Rounding { places: 2, mode: :half_up },
 }
 
-fn result_row(candidate: Candidate) -> List<Text> {
-  parts = [
-    Part { score: candidate.written, weight: Weight(1, 2) },
-    Part { score: candidate.interview, weight: Weight(1, 3) },
-    Part { score: candidate.practical, weight: Weight(1, 6) },
-  ]
+// A written test, an interview and a practical.
+const exam = [
+  ExamPart { weight: Weight(1, 2) },
+  ExamPart { weight: Weight(1, 3) },
+  ExamPart { weight: Weight(1, 6) },
+]
 
+fn result_row(candidate: Candidate) -> List<Text> {
+  parts =
+    List.filled_by(exam.size, at => Part { score: candidate.scores[at], weight: exam[at].weight })
   rating = ratings.rate(parts, candidate.preference, rules)
   [
-    candidate.name,
+    candidate.id,
     "{rating.unaugmented}",
     if rating.passed { "passed" } else { "failed" },
     "{rating.points_applied}",
@@ -34,19 +30,37 @@ fn result_row(candidate: Candidate) -> List<Text> {
   ]
 }
 
+fn print_entries(title: Str, entries: [Entry]) {
+  rows: List<List<Text>> =
+    entries.map(entry => ["{entry.rank}", entry.id, rules.rounding.format(entry.rating.augmented)])
+  Console.print("\n{title}")
+  Console.print(unicode.format_table(rows, [:right, :left, :right]).trim_end())
+}
+
 fn main() {
   candidates = [
-    Candidate { name: "Amara", written: 82, interview: 91, practical: 75.5, preference: 5 },
+    Candidate { id: "Amara", scores: [82, 91, 75.5], preference: 5 },
     // Exactly on the mark, though neither a third nor a sixth ends in decimals.
-    Candidate { name: "Bo", written: 70, interview: 70, practical: 70, preference: 10 },
+    Candidate { id: "Bo", scores: [70, 70, 70], preference: 10 },
     // So close that the final rating rounds to the mark, but it isn't a pass.
-    Candidate { name: "Chen", written: 70, interview: 70, practical: 69.98, preference: 10 },
+    Candidate { id: "Chen", scores: [70, 70, 69.98], preference: 10 },
     // Only some of these points fit under the ceiling.
-    Candidate { name: "Dara", written: 98, interview: 96, practical: 99, preference: 5 },
-    Candidate { name: "Eli", written: 88, interview: 79, practical: 93, preference: 0 },
+    Candidate { id: "Dara", scores: [98, 96, 99], preference: 5 },
+    Candidate { id: "Eli", scores: [88, 79, 93], preference: 0 },
+    // The same final rating as Amara's, but with no preference.
+    Candidate { id: "Farah", scores: [87, 96, 80.5], preference: 0 },
+    // Level with Eli in everything but the interview and the practical, which aren't tie-breaks.
+    Candidate { id: "Gus", scores: [88, 82, 87], preference: 0 },
   ]
 
   var rows: List<List<Text>> = [["Candidate", "Unaugmented", "Result", "Points", "Final"]]
   for candidate in candidates { rows.push(result_row(candidate)) }
   Console.print(unicode.format_table(rows, [:left, :left, :left, :left, :right]).trim_end())
+
+  // Ties are broken by preference, and then by the written test.
+  list = eligible.make_list(exam, [:preference, :score(0)], candidates, rules)
+  print_entries("The eligible list", list.ranked)
+  Console.print("Failed: {list.failed.map(one => one.id).join(", ")}")
+  print_entries("Three names", list.certify(3, []))
+  print_entries("Three names once Dara is hired, which takes in a tie", list.certify(3, ["Dara"]))
 }

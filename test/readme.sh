@@ -1,6 +1,6 @@
 #!/bin/sh
-# Runs README.md's example from a separate project, as a user would, and checks that each line
-# prints what its comment says.
+# Runs each of README.md's examples from a separate project, as a user would, and checks that each
+# line prints what its comment says.
 set -eu
 
 package=$PWD
@@ -10,10 +10,19 @@ trap 'rm -rf "$work"' EXIT
 stet new "$work/user" tool empty >/dev/null
 cd "$work/user"
 rm -f src/*.tests
-sed -n '/^```stet$/,/^```$/p' "$package/README.md" | grep -v '^```' >src/main.stet
-sed -n 's|^ *Console\.print(.*)  // ||p' src/main.stet >"$work/expected"
-test -s "$work/expected"
-
 stet add "$package" exams/ratings
-stet run src/main.stet >"$work/printed"
-diff "$work/expected" "$work/printed"
+
+awk -v work="$work" '
+  /^```$/ { file = "" }
+  file { print >file }
+  /^```stet$/ { file = work "/example-" ++count }
+' "$package/README.md"
+
+for example in "$work"/example-*; do
+  cp "$example" src/main.stet
+  sed -n 's|^ *Console\.print(.*)  // ||p' src/main.stet >"$work/expected"
+  test -s "$work/expected"
+
+  stet run src/main.stet >"$work/printed"
+  diff "$work/expected" "$work/printed"
+done

@@ -2,6 +2,8 @@
 
 pub module
 
+part proofs/certificates
+
 must be proved
 must not panic
 
@@ -28,6 +30,8 @@ pub type EligibleList {
   // Those who failed, in order of identifier.
   pub readonly failed: List<Unranked>,
 }
+  claim ranking.is_ranking(@ranked) and @ranked.all_distinct(entry => entry.id)
+  claim every entry in @ranked { entry.rating.passed }
 
 EligibleList is Equal
 
@@ -53,6 +57,20 @@ pub fn make_list(
 // them. A tie is never split, so there may be more names than that, or fewer if the list runs out.
 pub fn EligibleList.certify(self, number: Int, unavailable: [Text]) -> List<Entry>
     fails CertificateProblem {
+  spec left = @ranked.filter(entry => not unavailable.has(entry.id))
+
+  claim if number < 1 {
+    fails :number_below_one
+  } else if any id in unavailable { not is_listed(@ranked, id) } {
+    fails :not_on_list(ids) and are_the_strangers(ids, @ranked, unavailable)
+  } else {
+    succeeds
+      and result == left.filter(entry => left.count(other => other.rank < entry.rank) < number)
+  }
+
+  claim never panics
+  claim terminates
+
   if number < 1 { fail :number_below_one }
 
   // With an identifier mistyped, someone who has been hired would be certified again.
@@ -61,12 +79,34 @@ pub fn EligibleList.certify(self, number: Int, unavailable: [Text]) -> List<Entr
 
   gone = Set.of(unavailable)
   available = @ranked.filter(entry => not gone.has(entry.id))
-  last = available.get(number - 1) else return available
-  available.filter(entry => entry.rank <= last.rank)
+  prove available == left
+  first_names(available, number)
 }
 
-// Returns each of the identifiers that no entry has once, in order.
+// Returns the first `number` entries, and any more that share the last one's rank.
+fn first_names(entries: [Entry], number: Int) -> List<Entry> {
+  proved require number >= 1, entries.sorted((a, b) => a.rank < b.rank)
+  claim result == entries.filter(entry => entries.count(other => other.rank < entry.rank) < number)
+
+  proof few_rank_above(entries, number)
+  last = entries.get(number - 1) else return entries
+  entries.filter(entry => entry.rank <= last.rank)
+}
+
+pub spec fn is_listed(entries: [Entry], id: Text) -> Bool {
+  any entry in entries { entry.id == id }
+}
+
+// Whether `ids` has just the given identifiers that no entry has, each once and in order.
+pub spec fn are_the_strangers(ids: [Text], entries: [Entry], given: [Text]) -> Bool {
+  ids.strictly_sorted((a, b) => a < b)
+    and (every id in ids { given.has(id) and not is_listed(entries, id) })
+    and every id in given { is_listed(entries, id) or ids.has(id) }
+}
+
 fn not_listed(entries: [Entry], ids: [Text]) -> List<Text> {
+  claim are_the_strangers(result, entries, ids)
+
   listed = Set.of(entries.map(entry => entry.id))
   var strangers = ids.filter(id => not listed.has(id))
   strangers.sort()

@@ -1,9 +1,11 @@
-// Laws that compare two ratings, and harms that must never happen. This file is only for proofs.
+// Laws that compare two ratings or lists, and harms that must never happen.
+// This file is only for proofs.
 
 part proofs/laws
 
 must be proved
 
+import ./eligible { EligibleList }
 import ./exact
 import ./parts
 import ./ratings { ExactPoints, Part, Points, Rating, Rounding, Rules, Weight, rate }
@@ -253,5 +255,37 @@ pub proof fn a_rating_prints_as_it_is(exam: [Part], preference: Points, rules: R
     rating.augmented.units % rule.step() == 0
       and rule.format(rating.augmented)
         == fixed_point_text(rating.augmented.units / rule.step(), rule.places)
+  }
+}
+
+// A certificate that names someone names every available candidate ranked as high or higher, and
+// never anyone who failed or is unavailable.
+pub proof fn nobody_is_passed_over(list: EligibleList, number: Int, unavailable: [Text]) {
+  claim if list.certify(number, unavailable) returns names {
+    every named in names {
+      list.ranked.has(named) and named.rating.passed and not unavailable.has(named.id)
+    }
+  }
+
+  claim if list.certify(number, unavailable) returns names {
+    every named in names {
+      every entry in list.ranked {
+        if entry.rank <= named.rank and not unavailable.has(entry.id) { names.has(entry) }
+      }
+    }
+  }
+}
+
+// Giving the unavailable in another order, or one of them twice, changes no certificate or refusal.
+pub proof fn unavailable_is_a_set(list: EligibleList, number: Int, a: [Text], b: [Text]) {
+  require every id in a { b.has(id) }
+  require every id in b { a.has(id) }
+  claim if list.certify(number, a) returns names { list.certify(number, b) == names }
+  claim if list.certify(number, a) fails refusal { list.certify(number, b) fails refusal }
+
+  filter_same(list.ranked, entry => not a.has(entry.id), entry => not b.has(entry.id))
+  if list.certify(number, a) fails :not_on_list(ids)
+      and list.certify(number, b) fails :not_on_list(others) {
+    same_members_sorted(ids, others, (x, y) => x < y)
   }
 }

@@ -42,6 +42,22 @@ pub fn make_list(
   candidates: [Candidate],
   rules: Rules,
 ) -> EligibleList fails ListProblem {
+  // These are the only refusals, and the first that applies is the one that's given.
+  claim if roster.check_exam(exam, rules) fails refusal {
+    fails refusal
+  } else if any tie_break in tie_breaks {
+    tie_break is :score(at) and (at < 0 or at >= exam.size)
+  } {
+    fails :no_such_part
+  } else if roster.rate_all(exam, candidates, rules) fails refusal {
+    fails refusal
+  } else {
+    succeeds and is_list_of(result, roster.rate_all(exam, candidates, rules), tie_breaks)
+  }
+
+  claim never panics
+  claim terminates
+
   roster.check_exam(exam, rules)
   if not tie_breaks.all(tie_break => tie_break.fits(exam.size)) { fail :no_such_part }
 
@@ -51,6 +67,19 @@ pub fn make_list(
     ranked: ranking.rank(everyone.filter(rated => rated.rating.passed), tie_breaks),
     failed: failed.map(rated => Unranked { id: rated.candidate.id, rating: rated.rating }),
   }
+}
+
+// Whether those who passed are ranked by the rules, and the rest are given apart, in their order.
+internal spec fn is_list_of(
+  list: EligibleList,
+  everyone: [roster.Rated],
+  tie_breaks: [TieBreak],
+) -> Bool {
+  failed = everyone.filter(rated => not rated.rating.passed)
+
+  ranking.are_ranks_of(list.ranked, everyone.filter(rated => rated.rating.passed), tie_breaks)
+    and list.failed
+      == failed.map(rated => Unranked { id: rated.candidate.id, rating: rated.rating })
 }
 
 // Returns each available candidate who has fewer than `number` available candidates ranked above
@@ -93,12 +122,12 @@ fn first_names(entries: [Entry], number: Int) -> List<Entry> {
   entries.filter(entry => entry.rank <= last.rank)
 }
 
-pub spec fn is_listed(entries: [Entry], id: Text) -> Bool {
+internal spec fn is_listed(entries: [Entry], id: Text) -> Bool {
   any entry in entries { entry.id == id }
 }
 
 // Whether `ids` has just the given identifiers that no entry has, each once and in order.
-pub spec fn are_the_strangers(ids: [Text], entries: [Entry], given: [Text]) -> Bool {
+internal spec fn are_the_strangers(ids: [Text], entries: [Entry], given: [Text]) -> Bool {
   ids.strictly_sorted((a, b) => a < b)
     and (every id in ids { given.has(id) and not is_listed(entries, id) })
     and every id in given { is_listed(entries, id) or ids.has(id) }

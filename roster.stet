@@ -1,5 +1,8 @@
 // Rates all of the candidates who sat an exam, or none of them.
 
+part proofs/papers
+
+import ./parts
 import ./ratings { Part, Points, Rating, Rules, Weight }
 import ./refusals { Fault, ListProblem, Reason }
 
@@ -27,18 +30,89 @@ pub spec fn is_in_order(everyone: [Rated]) -> Bool {
   }
 }
 
+// Whether these are just the candidates who were given, each with the rating that they'd get alone.
+pub spec fn are_rated_alone(
+  everyone: [Rated],
+  exam: [ExamPart],
+  candidates: [Candidate],
+  rules: Rules,
+) -> Bool {
+  is_permutation(everyone.map(rated => rated.candidate), candidates)
+    and every rated in everyone { is_rated_alone(rated, exam, rules) }
+}
+
+pub spec fn is_rated_alone(rated: Rated, exam: [ExamPart], rules: Rules) -> Bool {
+  opaque
+
+  rated.candidate.scores.size == exam.size
+    and paper(exam, rated.candidate) returns _
+    and ratings.rate(paper(exam, rated.candidate), rated.candidate.preference, rules) returns rating
+    and rating == rated.rating
+}
+
+// The first thing that's wrong with one of the candidates, if anything is.
+pub spec fn fault_of(
+  one: Candidate,
+  exam: [ExamPart],
+  candidates: [Candidate],
+  ceiling: Points,
+) -> Reason? {
+  if candidates.count(other => other.id == one.id) > 1 {
+    :repeated_id
+  } else if one.scores.size != exam.size {
+    :wrong_number_of_scores
+  } else if any at in 0..exam.size { one.scores[at] > (exam[at].maximum else ceiling) } {
+    :score_above_maximum
+  } else {
+    none
+  }
+}
+
+// Whether these name just the identifiers at fault, each once and in order, with the first reason.
+pub spec fn are_the_faults(
+  faults: [Fault],
+  exam: [ExamPart],
+  candidates: [Candidate],
+  ceiling: Points,
+) -> Bool {
+  faults.strictly_sorted((a, b) => a.id < b.id)
+    and (every fault in faults {
+      any one in candidates {
+        one.id == fault.id and fault_of(one, exam, candidates, ceiling) == fault.reason
+      }
+    })
+    and every one in candidates {
+      if fault_of(one, exam, candidates, ceiling) is some(reason) {
+        faults.has(Fault { id: one.id, reason })
+      }
+    }
+}
+
 // Refuses rules or weights that `rate` would. No score of 0 is above its maximum, so whatever is
 // wrong with a blank paper is wrong with the exam.
 pub fn check_exam(exam: [ExamPart], rules: Rules) fails ListProblem {
-  _ = ratings.rate(exam.map(part => part.scored(0)), 0, rules) catch problem { fail :exam(problem) }
+  claim if ratings.rate(blank_paper(exam), 0, rules) fails problem {
+    fails :exam(given) and given == problem and problem is not :score_above_maximum
+  } else {
+    succeeds
+  }
+
+  _ = ratings.rate(blank_paper(exam), 0, rules) catch problem { fail :exam(problem) }
 }
+
+pub fn blank_paper(exam: [ExamPart]) -> List<Part> { exam.map(part => part.scored(0)) }
 
 // Returns the candidates in order of identifier, each with the rating that they'd get alone.
 pub fn rate_all(exam: [ExamPart], candidates: [Candidate], rules: Rules) -> List<Rated>
     fails ListProblem {
-  claim if succeeds { is_in_order(result) }
+  claim if any one in candidates { fault_of(one, exam, candidates, rules.ceiling) is not none } {
+    fails :candidates_at_fault(faults) and are_the_faults(faults, exam, candidates, rules.ceiling)
+  } else if check_exam(exam, rules) returns _ {
+    succeeds
+  }
+
   claim if succeeds {
-    every rated in result { rated.candidate.scores.size == exam.size }
+    is_in_order(result) and are_rated_alone(result, exam, candidates, rules)
   }
 
   faults = find_faults(exam, candidates, rules.ceiling)
@@ -48,14 +122,16 @@ pub fn rate_all(exam: [ExamPart], candidates: [Candidate], rules: Rules) -> List
   var rated = List<Rated>()
   for at, candidate in sorted {
     invariant rated.size == at and every i in 0..at { rated[i].candidate == sorted[i] }
+    invariant every one in rated { is_rated_alone(one, exam, rules) }
 
-    rating = ratings.rate(paper(exam, candidate), candidate.preference, rules) catch problem {
-      fail :exam(problem)
-    }
+    scored = paper(exam, candidate)
+    proof scores_decide_no_other_refusal(blank_paper(exam), scored, candidate.preference, rules)
+    rating = ratings.rate(scored, candidate.preference, rules) catch problem { fail :exam(problem) }
 
     rated.push(Rated { candidate, rating })
   }
 
+  prove rated.map(one => one.candidate) == sorted
   rated
 }
 
@@ -69,26 +145,51 @@ fn in_order(candidates: [Candidate]) -> List<Candidate> {
 // The candidate's scores with their weights and maximums, as `rate` takes them.
 pub fn paper(exam: [ExamPart], candidate: Candidate) -> List<Part> {
   proved require candidate.scores.size == exam.size
+  claim result.size == exam.size and every at in 0..exam.size {
+    result[at]
+      == Part { score: candidate.scores[at], weight: exam[at].weight, maximum: exam[at].maximum }
+  }
 
   List.filled_by(exam.size, at => exam[at].scored(candidate.scores[at]))
 }
 
-// Returns each identifier that's at fault once, in order.
 fn find_faults(exam: [ExamPart], candidates: [Candidate], ceiling: Points) -> List<Fault> {
-  claim if result.is_empty() { candidates.all_distinct(candidate => candidate.id) }
-  claim if result.is_empty() {
-    every candidate in candidates { candidate.scores.size == exam.size }
-  }
+  claim are_the_faults(result, exam, candidates, ceiling)
 
   uses = count_uses(candidates)
-  var faults = candidates.filter_map(candidate => {
+  faults = candidates.filter_map(candidate => {
     reason = try first_reason(exam, candidate, uses.get(candidate.id) != 1, ceiling)
     Fault { id: candidate.id, reason }
   })
 
-  faults.sort_by(fault => fault.id[..])
-  faults.dedup()
-  faults
+  prove every fault in faults {
+    any one in candidates {
+      one.id == fault.id and fault_of(one, exam, candidates, ceiling) == fault.reason
+    }
+  }
+
+  prove every one in candidates {
+    if fault_of(one, exam, candidates, ceiling) is some(reason) {
+      faults.has(Fault { id: one.id, reason })
+    }
+  }
+
+  proof an_id_has_one_reason(exam, candidates, ceiling)
+  each_once(faults)
+}
+
+fn each_once(faults: [Fault]) -> List<Fault> {
+  proved require every a in faults {
+    every b in faults { a.id != b.id or a == b }
+  }
+
+  claim result.strictly_sorted((a, b) => a.id < b.id)
+  claim (every fault in faults { result.has(fault) })
+    and every fault in result { faults.has(fault) }
+
+  var sorted = faults.sorted_by(fault => fault.id[..])
+  sorted.dedup()
+  sorted
 }
 
 fn count_uses(candidates: [Candidate]) -> Map<Text, Int> {

@@ -1,14 +1,15 @@
 // Laws that compare two ratings or lists, and harms that must never happen.
 // This file is only for proofs.
 
-part proofs/laws
+part proofs/laws, proofs/reordering
 
 must be proved
 
-import ./eligible { EligibleList }
+import ./eligible { Candidate, EligibleList, ExamPart, TieBreak, make_list }
 import ./exact
 import ./parts
 import ./ratings { ExactPoints, Part, Points, Rating, Rounding, Rules, Weight, rate }
+import ./roster { Rated }
 
 // A valid exam is never turned away. Every other claim covers just the values that the types allow,
 // so this one starts from plain numbers, and stops being true if a type or a `require` is narrowed.
@@ -288,4 +289,25 @@ pub proof fn unavailable_is_a_set(list: EligibleList, number: Int, a: [Text], b:
       and list.certify(number, b) fails :not_on_list(others) {
     same_members_sorted(ids, others, (x, y) => x < y)
   }
+}
+
+// Giving the candidates in another order gives the same list, and so the same certificates, or else
+// the same refusal.
+pub proof fn candidates_order_is_ignored(
+  exam: [ExamPart],
+  tie_breaks: [TieBreak],
+  a: [Candidate],
+  b: [Candidate],
+  rules: Rules,
+) {
+  require is_permutation(a, b)
+  claim if make_list(exam, tie_breaks, a, rules) returns list {
+    make_list(exam, tie_breaks, b, rules) == list
+  }
+
+  claim if make_list(exam, tie_breaks, a, rules) fails refusal {
+    make_list(exam, tie_breaks, b, rules) fails refusal
+  }
+
+  if roster.check_exam(exam, rules) returns _ { rating_all_ignores_order(exam, a, b, rules) }
 }

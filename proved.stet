@@ -1,13 +1,14 @@
 // Laws that compare two ratings or lists, and harms that must never happen.
 // This file is only for proofs.
 
-part proofs/laws, proofs/reordering
+part proofs/improving, proofs/laws, proofs/reordering
 
 must be proved
 
-import ./eligible { Candidate, EligibleList, ExamPart, TieBreak, make_list }
+import ./eligible { Candidate, EligibleList, Entry, ExamPart, TieBreak, make_list }
 import ./exact
 import ./parts
+import ./ranking
 import ./ratings { ExactPoints, Part, Points, Rating, Rounding, Rules, Weight, rate }
 import ./roster { Rated }
 
@@ -310,4 +311,85 @@ pub proof fn candidates_order_is_ignored(
   }
 
   if roster.check_exam(exam, rules) returns _ { rating_all_ignores_order(exam, a, b, rules) }
+}
+
+// Better scores, up to their maximums, or more preference points never get a list refused, worsen
+// that candidate's rank or take them off a certificate.
+pub proof fn doing_better_never_hurts(
+  exam: [ExamPart],
+  tie_breaks: [TieBreak],
+  was: [Candidate],
+  now: [Candidate],
+  me: Int,
+  rules: Rules,
+  number: Int,
+  unavailable: [Text],
+) {
+  require only_one_improved(was, now, me, exam, rules.ceiling)
+
+  claim if make_list(exam, tie_breaks, was, rules) returns list {
+    every mine in list.ranked {
+      if mine.id == was[me].id {
+        any entry in make_list(exam, tie_breaks, now, rules).ranked {
+          entry.id == mine.id and entry.rank <= mine.rank
+        }
+      }
+    }
+  }
+
+  claim if make_list(exam, tie_breaks, was, rules) returns list
+      and list.certify(number, unavailable) returns names {
+    if eligible.is_listed(names, was[me].id) {
+      eligible.is_listed(
+        make_list(exam, tie_breaks, now, rules).certify(number, unavailable),
+        was[me].id,
+      )
+    }
+  }
+
+  claim if make_list(exam, tie_breaks, was, rules) returns _ {
+    make_list(exam, tie_breaks, now, rules) succeeds
+  }
+
+  if make_list(exam, tie_breaks, was, rules) returns old_list {
+    improving_is_no_fault(was, now, me, exam, rules.ceiling)
+    if make_list(exam, tie_breaks, now, rules) returns new_list
+        and roster.rate_all(exam, was, rules) returns x
+        and roster.rate_all(exam, now, rules) returns y {
+      ratings_improve(x, y, was, now, me, exam, tie_breaks, rules)
+      lists_improve(old_list, new_list, x, y, was[me].id, tie_breaks)
+      rank_is_kept(old_list, new_list, was[me].id)
+      certificate_is_kept(old_list, new_list, was[me].id, number, unavailable)
+    }
+  }
+}
+
+// Whether the candidates are the same, except that the one at `me` may have more preference points,
+// and higher scores up to their maximums.
+pub spec fn only_one_improved(
+  was: [Candidate],
+  now: [Candidate],
+  me: Int,
+  exam: [ExamPart],
+  ceiling: Points,
+) -> Bool {
+  0 <= me < was.size
+    and was.size == now.size
+    and (every at in 0..was.size { at == me or was[at] == now[at] })
+    and is_improvement(was[me], now[me], exam, ceiling)
+}
+
+pub spec fn is_improvement(
+  was: Candidate,
+  now: Candidate,
+  exam: [ExamPart],
+  ceiling: Points,
+) -> Bool {
+  was.id == now.id
+    and was.preference <= now.preference
+    and was.scores.size == exam.size
+    and now.scores.size == exam.size
+    and every at in 0..exam.size {
+      was.scores[at] <= now.scores[at] <= (exam[at].maximum else ceiling)
+    }
 }

@@ -102,7 +102,8 @@ pub fn check_exam(exam: [ExamPart], rules: Rules) fails ListProblem {
 
 pub fn blank_paper(exam: [ExamPart]) -> List<Part> { exam.map(part => part.scored(0)) }
 
-// Returns the candidates in order of identifier, each with the rating that they'd get alone.
+// Returns the candidates in order of identifier, each with the rating that they'd get alone. If the
+// exam has passed `check_exam`, only the candidates' faults can make this fail.
 pub fn rate_all(exam: [ExamPart], candidates: [Candidate], rules: Rules) -> List<Rated>
     fails ListProblem {
   claim if any one in candidates { fault_of(one, exam, candidates, rules.ceiling) is not none } {

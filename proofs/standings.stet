@@ -23,6 +23,15 @@ proof fn leading_is_one_way(a: [ExactPoints], b: [ExactPoints]) {
   }
 }
 
+// Whoever has no higher amount than another can't lead them.
+pub proof fn no_higher_never_leads(a: [ExactPoints], b: [ExactPoints]) {
+  require a.size == b.size, every at in 0..a.size { not exceeds(a[at], b[at]) }
+  decreases a.size
+  claim not leads(a, b)
+
+  if a.size > 0 { no_higher_never_leads(a[1..], b[1..]) }
+}
+
 // If `a` leads `c`, then anyone else is behind `a` or ahead of `c`.
 pub proof fn leading_splits(a: [ExactPoints], b: [ExactPoints], c: [ExactPoints]) {
   decreases a.size

@@ -121,6 +121,16 @@ For all inputs, assuming the claims of Stet's standard library, and that time an
 - The unaugmented rating is between the lowest score and the highest. Whoever meets the mark in every part passes, and whoever misses it in every part fails.
 - A candidate who passes never ends up below the mark, if the mark needs no rounding.
 
+**Lists and certificates**
+- Every candidate is given once, on the list if they passed and among those who failed if they didn't, with just the rating that they'd get alone.
+- One candidate ranks above another exactly when their final rating is higher, or it's equal and the first tie-break on which they differ is theirs. Each rank is one more than the number who rank above.
+- A certificate has just the available candidates who have fewer than its number of available candidates ranked above them, in the list's order and with its ranks and ratings.
+- Nobody is passed over: a certificate that names someone names every available candidate ranked as high or higher, and never anyone who failed or is unavailable.
+- With all else the same, better scores up to their maximums, or more preference points, never worsen a candidate's rank, take them off a certificate, or get the list refused.
+- Giving the candidates in another order gives the same list, and so the same certificates, or the same refusal. Nor does the order of those unavailable matter, or giving one twice.
+- `make_list` and `certify` fail in just the cases above, in that order, and never panic. A refusal has each identifier that's at fault once, and no other. That its words show them all is only tested.
+- Within a rank, among those who failed and in a refusal, identifiers are in the order of Stet's `<`. That this is the order of character codes is only tested.
+
 **What goes in and comes out**
 - `Weight.of` accepts exactly the fractions from 0 to 1 that have a positive denominator, and keeps each as it's written.
 - `read_points` gives the answer of Stet's own `decimal.read` for the whole text, or none if that's negative. Any `Points` that's written with its six places reads back. The proof stops at that reader: how other spellings are read, and that "87,5" or a nonzero seventh place is refused, are only tested.

@@ -108,7 +108,6 @@ pub fn EligibleList.certify(self, number: Int, unavailable: [Text]) -> List<Entr
 
   gone = Set.of(unavailable)
   available = @ranked.filter(entry => not gone.has(entry.id))
-  prove available == left
   first_names(available, number)
 }
 

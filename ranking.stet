@@ -29,6 +29,7 @@ pub spec fn has_picked_scores(rated: Rated, tie_breaks: [TieBreak]) -> Bool {
   every tie_break in tie_breaks { tie_break.fits(rated.candidate.scores.size) }
 }
 
+// Whether `a` has the higher final rating, or wins the first tie-break that tells the two apart.
 pub spec fn ranks_above(a: Rated, b: Rated, tie_breaks: [TieBreak]) -> Bool {
   opaque
 
@@ -135,9 +136,6 @@ fn number(standings: [Standing]) -> List<Entry> {
   var entries = List<Entry>(), rank = 1
   for at, standing in standings {
     invariant entries.size == at and rank == rank_at(standings, at - 1)
-    invariant every i in 0..at {
-      entries[i].is_for(standings[i].rated) and entries[i].rank == rank_at(standings, i)
-    }
 
     if at > 0 and is_ahead(standings[at - 1].amounts, standing.amounts) { rank = at + 1 }
     entries.push(Entry { rank, id: standing.rated.candidate.id, rating: standing.rated.rating })
@@ -164,6 +162,7 @@ fn is_ahead(mine: [ExactPoints], theirs: [ExactPoints]) -> Bool {
   claim terminates
 
   for at, amount in mine {
+    // The amounts so far were equal, so the rest decide.
     invariant at <= theirs.size and leads(mine, theirs) == leads(mine[at..], theirs[at..])
 
     other = theirs.get(at) else return true

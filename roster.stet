@@ -123,7 +123,6 @@ pub fn rate_all(exam: [ExamPart], candidates: [Candidate], rules: Rules) -> List
   var rated = List<Rated>()
   for at, candidate in sorted {
     invariant rated.size == at and every i in 0..at { rated[i].candidate == sorted[i] }
-    invariant every one in rated { is_rated_alone(one, exam, rules) }
 
     scored = paper(exam, candidate)
     proof scores_decide_no_other_refusal(blank_paper(exam), scored, candidate.preference, rules)
@@ -199,13 +198,7 @@ fn count_uses(candidates: [Candidate]) -> Map<Text, Int> {
   }
 
   var uses = Map<Text, Int>()
-  for at, candidate in candidates {
-    invariant every id: Text {
-      (uses.get(id) else 0) == candidates[..at].count(other => other.id == id)
-    }
-
-    uses.increment(candidate.id)
-  }
+  for candidate in candidates { uses.increment(candidate.id) }
 
   uses
 }

@@ -12,12 +12,6 @@ proof fn improving_is_no_fault(
   require only_one_improved(was, now, me, exam, ceiling)
   require every one in was { roster.fault_of(one, exam, was, ceiling) is none }
   claim every one in now { roster.fault_of(one, exam, now, ceiling) is none }
-
-  prove now == was.with_item_at(me, now[me])
-  prove every at in 0..now.size { roster.fault_of(now[at], exam, now, ceiling) is none } by {
-    count_with(was, me, now[me], other => other.id == now[at].id)
-    prove roster.fault_of(was[at], exam, was, ceiling) is none
-  }
 }
 
 spec fn is_no_worse(now: Rated, was: Rated, tie_breaks: [TieBreak]) -> Bool {
@@ -37,16 +31,11 @@ proof fn rating_improves(
   require is_improvement(was.candidate, now.candidate, exam, rules.ceiling)
   claim is_no_worse(now, was, tie_breaks)
 
-  unfold roster.is_rated_alone(was, exam, rules)
-  unfold roster.is_rated_alone(now, exam, rules)
   spec worse = roster.paper(exam, was.candidate)
   spec better = roster.paper(exam, now.candidate)
   better_scores_never_hurt(worse, better, was.candidate.preference, rules)
   points_never_hurt(better, was.candidate.preference, now.candidate.preference, rules)
   sum_keeps_order(worse, better)
-  prove now.rating.passed or not was.rating.passed
-  prove was.rating.augmented <= now.rating.augmented
-  prove not ranking.exceeds(was.rating.unaugmented, now.rating.unaugmented)
   no_amount_falls(was, now, tie_breaks)
 }
 
@@ -75,14 +64,6 @@ spec fn only_one_rose(x: [Rated], y: [Rated], id: Text, tie_breaks: [TieBreak]) 
     }
 }
 
-proof fn rated_once(a: Rated, b: Rated, exam: [ExamPart], rules: Rules) {
-  require roster.is_rated_alone(a, exam, rules), roster.is_rated_alone(b, exam, rules)
-  claim if a.candidate == b.candidate { a == b }
-
-  unfold roster.is_rated_alone(a, exam, rules)
-  unfold roster.is_rated_alone(b, exam, rules)
-}
-
 proof fn all_are_rated(everyone: [Rated], exam: [ExamPart], candidates: [Candidate], rules: Rules) {
   require roster.are_rated_alone(everyone, exam, candidates, rules), roster.is_in_order(everyone)
   claim every one in candidates {
@@ -93,7 +74,6 @@ proof fn all_are_rated(everyone: [Rated], exam: [ExamPart], candidates: [Candida
   claim candidates.all_distinct(one => one.id)
 
   permutation_has_same_items(everyone.map(rated => rated.candidate), candidates)
-  permutation_distinct(everyone.map(rated => rated.candidate), candidates, one => one.id)
 }
 
 proof fn ratings_improve(
@@ -117,15 +97,10 @@ proof fn ratings_improve(
     every b in y {
       if a.candidate == b.candidate { a == b }
     }
-  } by {
-    rated_once(a, b, exam, rules)
   }
 
   prove every b in y { b.candidate.id == was[me].id or was.has(b.candidate) }
   prove every a in x { a.candidate.id == was[me].id or now.has(a.candidate) }
-  prove every a in x {
-    if a.candidate.id == was[me].id { a.candidate == was[me] }
-  }
 
   prove every a in x {
     every b in y {
@@ -165,9 +140,7 @@ proof fn lists_improve(
 
   spec passed = x.filter(rated => rated.rating.passed)
   spec passed_now = y.filter(rated => rated.rating.passed)
-  filter_is(x, rated => rated.rating.passed)
   filter_is(y, rated => rated.rating.passed)
-  prove only_one_rose(passed, passed_now, id, tie_breaks)
   ranks_improve(was.ranked, now.ranked, passed, passed_now, id, tie_breaks)
 }
 
@@ -219,8 +192,6 @@ proof fn no_more_are_above(was: [Entry], now: [Entry], rank: Int, rank_now: Int)
 
   claim now.count(other => other.rank < rank_now) <= was.count(other => other.rank < rank)
 
-  filter_is(was, other => other.rank < rank)
-  filter_is(now, other => other.rank < rank_now)
   pigeonhole(
     now.filter(other => other.rank < rank_now),
     entry => entry.id,
@@ -258,11 +229,8 @@ proof fn certificate_is_kept(
   if was.certify(number, unavailable) returns names
       and names.first_where(entry => entry.id == id) is some(mine)
       and now.ranked.first_where(entry => entry.id == id) is some(mine_now) {
-    filter_is(was.ranked, entry => not unavailable.has(entry.id))
-    filter_is(now.ranked, entry => not unavailable.has(entry.id))
     prove left.has(mine) and left.count(other => other.rank < mine.rank) < number
     no_more_are_above(left, left_now, mine.rank, mine_now.rank)
     prove left_now.has(mine_now)
-    prove now.certify(number, unavailable).has(mine_now)
   }
 }

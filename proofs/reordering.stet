@@ -45,12 +45,5 @@ proof fn ratings_are_unique(
 
   spec first = x.map(rated => rated.candidate)
   spec second = y.map(rated => rated.candidate)
-  permutation_transitive(first, a, b)
-  permutation_transitive(first, b, second)
   permutation_sorted(first, second, (p, q) => p.id < q.id)
-  prove every at in 0..x.size { x[at] == y[at] } by {
-    prove x[at].candidate == y[at].candidate
-    unfold roster.is_rated_alone(x[at], exam, rules)
-    unfold roster.is_rated_alone(y[at], exam, rules)
-  }
 }

@@ -9,18 +9,11 @@ proof fn amounts_compare(a: ExactPoints, b: ExactPoints) {
   if a.is_quotient(b.dividend(), b.divisor) { exact.equal_values_are_equal(a, b) }
 }
 
-proof fn exceeding_splits(a: ExactPoints, b: ExactPoints, c: ExactPoints) {
-  claim if exceeds(a, c) { exceeds(a, b) or exceeds(b, c) }
-}
-
 proof fn leading_is_one_way(a: [ExactPoints], b: [ExactPoints]) {
   decreases a.size
   claim not (leads(a, b) and leads(b, a))
 
-  if a.size > 0 and b.size > 0 {
-    amounts_compare(a[0], b[0])
-    leading_is_one_way(a[1..], b[1..])
-  }
+  if a.size > 0 and b.size > 0 { leading_is_one_way(a[1..], b[1..]) }
 }
 
 // Whoever has no higher amount than another can't lead them.
@@ -37,15 +30,7 @@ pub proof fn leading_splits(a: [ExactPoints], b: [ExactPoints], c: [ExactPoints]
   decreases a.size
   claim if leads(a, c) { leads(a, b) or leads(b, c) }
 
-  if a.size > 0 and b.size > 0 and c.size > 0 {
-    exceeding_splits(a[0], b[0], c[0])
-    exceeding_splits(b[0], c[0], a[0])
-    exceeding_splits(c[0], a[0], b[0])
-    exceeding_splits(b[0], a[0], c[0])
-    exceeding_splits(c[0], b[0], a[0])
-    exceeding_splits(a[0], c[0], b[0])
-    leading_splits(a[1..], b[1..], c[1..])
-  }
+  if a.size > 0 and b.size > 0 and c.size > 0 { leading_splits(a[1..], b[1..], c[1..]) }
 }
 
 proof fn leading_is_an_order(standings: [Standing]) {
@@ -107,12 +92,9 @@ proof fn leaders_come_first(standings: [Standing], i: Int, j: Int) {
   decreases j
   claim leads(standings[i].amounts, standings[j].amounts) == (i < rank_at(standings, j) - 1)
 
-  leading_is_one_way(standings[i].amounts, standings[i].amounts)
   if i < j {
     leaders_come_first(standings, i, j - 1)
     leading_splits(standings[i].amounts, standings[j - 1].amounts, standings[j].amounts)
-    leading_splits(standings[i].amounts, standings[j].amounts, standings[j - 1].amounts)
-    leading_splits(standings[j - 1].amounts, standings[i].amounts, standings[j].amounts)
   }
 }
 
@@ -121,20 +103,13 @@ proof fn ranks_follow_leads(standings: [Standing], i: Int, j: Int) {
   claim (rank_at(standings, i) < rank_at(standings, j))
     == leads(standings[i].amounts, standings[j].amounts)
 
-  spec first = rank_at(standings, i) - 1
   leaders_come_first(standings, i, j)
-  leaders_come_first(standings, first, i)
-  leaders_come_first(standings, first, j)
-  leading_splits(standings[first].amounts, standings[i].amounts, standings[j].amounts)
 }
 
 proof fn count_is_a_prefix(entries: [Entry], rank: Int) {
   require 1 <= rank <= entries.size + 1
   require every i in 0..entries.size { (entries[i].rank < rank) == (i < rank - 1) }
   claim entries.count(other => other.rank < rank) == rank - 1
-
-  prove entries[..rank - 1].count(other => other.rank < rank) == rank - 1
-  prove entries[rank - 1..].count(other => other.rank < rank) == 0
 }
 
 proof fn numbering_is_a_ranking(entries: [Entry], standings: [Standing]) {
@@ -148,19 +123,11 @@ proof fn numbering_is_a_ranking(entries: [Entry], standings: [Standing]) {
     }
   } by {
     ranks_follow_leads(standings, i, j)
-    ranks_follow_leads(standings, j, i)
   }
 
   prove every j in 0..entries.size {
     entries[j].rank == 1 + entries.count(other => other.rank < entries[j].rank)
   } by {
-    prove every i in 0..entries.size {
-      (entries[i].rank < entries[j].rank) == (i < entries[j].rank - 1)
-    } by {
-      ranks_follow_leads(standings, i, j)
-      leaders_come_first(standings, i, j)
-    }
-
     count_is_a_prefix(entries, entries[j].rank)
   }
 }
@@ -182,8 +149,6 @@ proof fn numbering_ranks_them(
 
   claim are_ranks_of(entries, passed, tie_breaks) and entries.all_distinct(entry => entry.id)
 
-  permutation_has_same_items(standings, unsorted)
-  permutation_distinct(standings, unsorted, standing => standing.rated.candidate.id)
   prove every at in 0..entries.size {
     every rated in passed {
       if entries[at].id == rated.candidate.id {

@@ -59,53 +59,61 @@ pub spec fn total_score(parts: [Part], common: Int) -> Int {
   parts.sum(part => part.score.units * part.weight.over(common))
 }
 
-// Returns the sum of each score times its weight. Weights that don't add up to 1 are refused, since
-// a part that was left out or listed twice would otherwise give a plausible but wrong rating.
-pub fn weighted_sum(parts: [Part]) -> ExactPoints fails Problem {
+// Returns the denominator that the scores are added over. Weights that don't add up to 1 are
+// refused, since a part that was left out or listed twice would otherwise give a plausible but
+// wrong rating.
+pub fn sum_denominator(parts: [Part]) -> Int fails Problem {
   claim if common_denominator(parts) is some(common) {
     if total_weight(parts, common) < common {
       fails :weights_below_one
     } else if total_weight(parts, common) > common {
       fails :weights_above_one
     } else {
-      succeeds and result.is_quotient(total_score(parts, common), common)
+      succeeds and result == common
     }
   } else {
     fails :denominator_too_large
   }
 
   common = common_denominator(parts) else fail :denominator_too_large
-  exact.quotient(add_scores(parts, common), common)
-}
 
-fn add_scores(parts: [Part], common: Int) -> u128.U128 fails Problem {
-  proved require is_common_denominator(parts, common)
-  claim if total_weight(parts, common) < common {
-    fails :weights_below_one
-  } else if total_weight(parts, common) > common {
-    fails :weights_above_one
-  } else {
-    succeeds and result.value() == total_score(parts, common) <= Int.max_value() * common
-  }
-
-  var weight = 0, total = u128.zero
+  var weight = 0
   for at, part in parts {
     invariant 0 <= weight <= common and weight == total_weight(parts[..at], common)
-
-    // The running total is exact at every step.
-    invariant total.value() == total_score(parts[..at], common)
-    invariant total.value() <= Int.max_value() * weight
 
     share = part.weight.numerator * (common / part.weight.denominator)
     if share > common - weight { fail :weights_above_one }
     weight += share
-
-    // The scores and the sum of the shares each fit in 63 bits, so the total fits in 126.
-    total = total.checked_add(u128.mul_wide(u64(part.score.units), u64(share))) else never
   }
 
   if weight < common { fail :weights_below_one }
-  total
+  common
+}
+
+// Returns the sum of each score times its weight, unless a score is above its maximum.
+pub fn weighted_sum(parts: [Part], common: Int, ceiling: Points) -> ExactPoints fails Problem {
+  proved require sum_denominator(parts) returns denominator and denominator == common
+  claim if any part in parts { part.is_above_maximum(ceiling) } {
+    fails :score_above_maximum
+  } else {
+    succeeds and result.is_quotient(total_score(parts, common), common)
+  }
+
+  var sum = u128.zero
+  for at, part in parts {
+    // The running sum is exact at every step.
+    invariant sum.value() == total_score(parts[..at], common)
+    invariant sum.value() <= Int.max_value() * total_weight(parts[..at], common)
+
+    // With 650 typed for a score of 65.0, a candidate who failed could pass.
+    if part.is_above_maximum(ceiling) { fail :score_above_maximum }
+
+    // The scores and the sum of the shares each fit in 63 bits, so the sum fits in 126.
+    share = part.weight.numerator * (common / part.weight.denominator)
+    sum = sum.checked_add(u128.mul_wide(u64(part.score.units), u64(share))) else never
+  }
+
+  exact.quotient(sum, common)
 }
 
 pub spec fn is_common_denominator(parts: [Part], denominator: Int) -> Bool {

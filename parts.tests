@@ -46,26 +46,30 @@ fn scored(score: Points, numerator: Int, denominator: Int) -> Part {
   Part { score, weight: Weight(numerator, denominator) }
 }
 
+fn sum_of(parts: [Part]) -> ExactPoints {
+  weighted_sum(parts, sum_denominator(parts), Points.units(Int.max_value()))
+}
+
 test "each score counts by its weight" {
-  sum = weighted_sum([scored(80, 1, 2), scored(90.5, 30, 100), scored(70, 1, 5), scored(9, 0, 1)])
+  sum = sum_of([scored(80, 1, 2), scored(90.5, 30, 100), scored(70, 1, 5), scored(9, 0, 1)])
   expect sum == ExactPoints.of(81.15)
 }
 
 test "thirds lose nothing" {
-  expect weighted_sum(List.filled(3, scored(70, 1, 3))) == ExactPoints.of(70)
-  expect "{weighted_sum([scored(70, 2, 3), scored(80, 1, 3)])}" == "73.333333..."
+  expect sum_of(List.filled(3, scored(70, 1, 3))) == ExactPoints.of(70)
+  expect "{sum_of([scored(70, 2, 3), scored(80, 1, 3)])}" == "73.333333..."
 }
 
 test "the weights have to add up to exactly 1" {
-  expect weighted_sum([]) fails :weights_below_one
-  expect weighted_sum(List.filled(3, scored(70, 33, 100))) fails :weights_below_one
-  expect weighted_sum(List.filled(3, scored(70, 34, 100))) fails :weights_above_one
+  expect sum_of([]) fails :weights_below_one
+  expect sum_of(List.filled(3, scored(70, 33, 100))) fails :weights_below_one
+  expect sum_of(List.filled(3, scored(70, 34, 100))) fails :weights_above_one
 }
 
 test "the largest scores and denominators don't overflow" {
   most = Int.max_value()
   top = Points.units(most)
-  expect weighted_sum([scored(top, 1, most), scored(top, most - 1, most)]) == ExactPoints.of(top)
-  expect weighted_sum(List.filled(9, scored(top, most, most))) fails :weights_above_one
-  expect weighted_sum([scored(1, 1, most), scored(1, 1, 2)]) fails :denominator_too_large
+  expect sum_of([scored(top, 1, most), scored(top, most - 1, most)]) == ExactPoints.of(top)
+  expect sum_of(List.filled(9, scored(top, most, most))) fails :weights_above_one
+  expect sum_of([scored(1, 1, most), scored(1, 1, 2)]) fails :denominator_too_large
 }

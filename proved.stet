@@ -106,8 +106,8 @@ pub proof fn a_maximum_is_only_a_limit(a: [Part], b: [Part], preference: Points,
   // Neither sum is above the other, so they're equal.
   sum_keeps_order(a, b)
   sum_keeps_order(b, a)
-  if parts.weighted_sum(a) returns sum and parts.weighted_sum(b) returns other {
-    exact.equal_values_are_equal(sum, other)
+  if rate(a, preference, rules) returns rating and rate(b, preference, rules) returns other {
+    exact.equal_values_are_equal(rating.unaugmented, other.unaugmented)
   }
 }
 
@@ -128,7 +128,7 @@ pub proof fn spelling_is_ignored(a: [Part], b: [Part], preference: Points, rules
     rate(b, preference, rules) fails :denominator_too_large or rate(b, preference, rules) == rating
   }
 
-  sum_ignores_spelling(a, b)
+  sum_ignores_spelling(a, b, preference, rules)
 }
 
 // Whether the scores and their maximums are the same, and the weights have the same values.
@@ -181,9 +181,15 @@ pub proof fn rating_is_among_the_scores(
       <= highest.units * rating.unaugmented.divisor
   }
 
-  if parts.common_denominator(exam) is some(common) and parts.weighted_sum(exam) returns sum {
+  if parts.sum_denominator(exam) returns common and rate(exam, preference, rules) returns rating {
     total_is_between(exam, lowest, highest, common)
-    quotient_is_between(sum, parts.total_score(exam, common), common, lowest, highest)
+    quotient_is_between(
+      rating.unaugmented,
+      parts.total_score(exam, common),
+      common,
+      lowest,
+      highest,
+    )
   }
 }
 

@@ -39,14 +39,16 @@ pub fn rate(parts: [Part], preference: Points, rules: Rules) -> Rating fails Pro
   // These are the only refusals, and the first that applies is the one that's given.
   claim if rules.ceiling.units % rules.rounding.step() != 0 {
     fails :ceiling_needs_rounding
-  } else if exam.weighted_sum(parts) fails refusal {
+  } else if exam.sum_denominator(parts) fails refusal {
     fails refusal
   } else if rules.passing_mark > rules.ceiling {
     fails :mark_above_ceiling
   } else if not are_within_maximums(parts, rules.ceiling) {
     fails :score_above_maximum
   } else {
-    succeeds and result.unaugmented == exam.weighted_sum(parts)
+    succeeds
+      and exam.sum_denominator(parts) returns common
+      and result.unaugmented.is_quotient(exam.total_score(parts, common), common)
   }
 
   claim if succeeds { result.follows(preference, rules) }
@@ -57,13 +59,12 @@ pub fn rate(parts: [Part], preference: Points, rules: Rules) -> Rating fails Pro
   // A ceiling such as 99.95, with one place kept, would be passed by rounding up to 100.
   if rules.ceiling.units % rules.rounding.step() != 0 { fail :ceiling_needs_rounding }
 
-  unaugmented = exam.weighted_sum(parts)
+  common = exam.sum_denominator(parts)
 
   // With 700 typed for a mark of 70.0, everyone would fail, with no warning.
   if rules.passing_mark > rules.ceiling { fail :mark_above_ceiling }
 
-  // With 650 typed for a score of 65.0, a candidate who failed could pass.
-  if parts.any(part => part.is_above_maximum(rules.ceiling)) { fail :score_above_maximum }
+  unaugmented = exam.weighted_sum(parts, common, rules.ceiling)
 
   // Points are whole millionths, so the remainder can't change a >= against them.
   passed = unaugmented.truncated >= rules.passing_mark

@@ -4,11 +4,15 @@ part of proved
 
 proof fn sum_ignores_order(a: [Part], b: [Part]) {
   require is_permutation(a, b)
-  claim if parts.weighted_sum(a) returns sum { parts.weighted_sum(b) == sum }
-  claim if parts.weighted_sum(a) fails refusal { parts.weighted_sum(b) fails refusal }
+  claim if parts.sum_denominator(a) returns common {
+    parts.sum_denominator(b) == common
+      and parts.total_score(a, common) == parts.total_score(b, common)
+  }
+
+  claim if parts.sum_denominator(a) fails refusal { parts.sum_denominator(b) fails refusal }
 
   denominator_ignores_order(a, b)
-  if parts.common_denominator(a) is some(common) {
+  if parts.sum_denominator(a) returns common {
     permutation_sum(a, b, part => part.score.units * part.weight.over(common))
   }
 }
@@ -21,20 +25,21 @@ proof fn denominator_ignores_order(a: [Part], b: [Part]) {
   if parts.common_denominator(b) is some(common) { prove parts.is_common_denominator(a, common) }
 }
 
-proof fn sum_ignores_spelling(a: [Part], b: [Part]) {
+proof fn sum_ignores_spelling(a: [Part], b: [Part], preference: Points, rules: Rules) {
   require is_same_exam(a, b)
-  claim if parts.weighted_sum(a) returns sum {
-    parts.weighted_sum(b) fails :denominator_too_large or parts.weighted_sum(b) == sum
+  claim if rate(a, preference, rules) returns rating {
+    rate(b, preference, rules) fails :denominator_too_large
+      or rate(b, preference, rules).unaugmented == rating.unaugmented
   }
 
-  if parts.weighted_sum(a) returns sum
+  if rate(a, preference, rules) returns rating
       and parts.common_denominator(a) is some(common_a)
       and parts.common_denominator(b) is some(common_b) {
     totals_ignore_spelling(a, b, common_a, common_b)
-    if parts.weighted_sum(b) returns other {
+    if rate(b, preference, rules) returns other {
       equal_quotients(
-        sum,
-        other,
+        rating.unaugmented,
+        other.unaugmented,
         parts.total_score(a, common_a),
         common_a,
         parts.total_score(b, common_b),
@@ -134,8 +139,9 @@ proof fn total_keeps_order(a: [Part], b: [Part], common: Int) {
 
 proof fn sum_keeps_order(a: [Part], b: [Part]) {
   require is_no_better(a, b)
-  claim if parts.weighted_sum(a) returns low {
-    low.dividend() * parts.weighted_sum(b).divisor <= parts.weighted_sum(b).dividend() * low.divisor
+  claim if parts.sum_denominator(a) returns common {
+    parts.sum_denominator(b) == common
+      and parts.total_score(a, common) <= parts.total_score(b, common)
   }
 
   if parts.common_denominator(a) is some(common) {

@@ -127,7 +127,7 @@ test "a list's refusal says what was wrong" {
   expect refusal([], with_faults, usual).split_text("; ").list() == [
     `candidate "A": the identifier is used more than once`,
     `candidate "J": the number of scores isn't the number of parts`,
-    `candidate "K": a score is above its part's maximum, or above the ceiling if the part states none`,
+    `candidate "K": a score is above its part's maximum or total, or above the ceiling if the part states neither`,
   ]
 }
 

@@ -10,15 +10,40 @@ import ./proofs/euclid
 // A part's share of the rating, from 0 to 1. A third is `Weight(1, 3)`, and 30% `Weight(30, 100)`.
 pub data Weight { numerator: Int, denominator: Int } where is_share(numerator, denominator)
 
+// What a part is marked out of. `Total.of` returns none for a number that's out of range.
+pub type Total = Int where 1 <= it <= 1_000_000
+
+// This isn't a `Total?`, or the none from `Total.of(0)` would pass for a part that states no total.
+pub type Marking =
+  // A score counts as it is.
+  | in_points
+  // A score counts as its percentage of the total.
+  | out_of(Total)
+
+pub const full_marks = 100
+
 pub data Part {
   score: Points,
   weight: Weight,
-  // The highest score that's accepted, or none for the ceiling. It doesn't scale the score.
+  // The highest score that's accepted, in the part's own marks. It doesn't scale the score. A total
+  // is a limit as well, and a part that states neither has the ceiling as its limit.
   maximum: Points? = none,
+  marked: Marking = :in_points,
 }
 
 internal fn Part.is_above_maximum(self, ceiling: Points) -> Bool {
-  @score > (@maximum else ceiling)
+  :out_of(total) = @marked else return @score > (@maximum else ceiling)
+  @score.units > total * 1_000_000 or (@maximum is some(stated) and @score > stated)
+}
+
+// What one mark adds to the rating, as a numerator and a denominator. With a total it's in lowest
+// terms, so that totals get as few exams refused as they can.
+fn Part.mark_worth(self) -> (i128, i128) {
+  :out_of(total) = @marked else return (@weight.numerator, @weight.denominator)
+  numerator = i128(@weight.numerator) * full_marks
+  denominator = i128(@weight.denominator) * total
+  common = wide_gcd(denominator, numerator)
+  (numerator / common, denominator / common)
 }
 
 fn is_share(numerator: Int, denominator: Int) -> Bool {
@@ -54,9 +79,30 @@ pub spec fn total_weight(parts: [Part], common: Int) -> Int {
   parts.sum(part => part.weight.over(common))
 }
 
-// The sum of each score times its weight, in millionths, as a numerator over a common denominator.
+// What one mark adds to the rating, as a numerator over a denominator that suits the part.
+pub spec fn Part.mark_over(self, common: Int) -> Int {
+  match @marked {
+    :in_points => @weight.over(common)
+    :out_of(total) => 100 * @weight.numerator * common / (total * @weight.denominator)
+  }
+}
+
+// Whether the division in `mark_over` leaves nothing over.
+pub spec fn Part.suits(self, common: Int) -> Bool {
+  match @marked {
+    :in_points => common % @weight.denominator == 0
+    :out_of(total) => 100 * @weight.numerator * common % (total * @weight.denominator) == 0
+  }
+}
+
+pub spec fn suits_all(parts: [Part], common: Int) -> Bool {
+  common >= 1 and every part in parts { part.suits(common) }
+}
+
+// The sum of what each score counts as times its weight, in millionths, as a numerator over a
+// denominator that suits all of the parts.
 pub spec fn total_score(parts: [Part], common: Int) -> Int {
-  parts.sum(part => part.score.units * part.weight.over(common))
+  parts.sum(part => part.score.units * part.mark_over(common))
 }
 
 // Returns the denominator that the scores are added over. Weights that don't add up to 1 are
@@ -68,8 +114,12 @@ pub fn sum_denominator(parts: [Part]) -> Int fails Problem {
       fails :weights_below_one
     } else if total_weight(parts, common) > common {
       fails :weights_above_one
-    } else {
+    } else if every part in parts { part.marked is :in_points } {
       succeeds and result == common
+    } else if marks_denominator(parts) is some(least) {
+      succeeds and result == least
+    } else {
+      fails :totals_too_varied
     }
   } else {
     fails :denominator_too_large
@@ -77,20 +127,25 @@ pub fn sum_denominator(parts: [Part]) -> Int fails Problem {
 
   common = common_denominator(parts) else fail :denominator_too_large
 
-  var weight = 0
+  var weight = 0, has_total = false
   for at, part in parts {
     invariant 0 <= weight <= common and weight == total_weight(parts[..at], common)
 
     share = part.weight.numerator * (common / part.weight.denominator)
     if share > common - weight { fail :weights_above_one }
     weight += share
+    if part.marked is :out_of(_) { has_total = true }
   }
 
   if weight < common { fail :weights_below_one }
-  common
+  if not has_total { return common }
+
+  // Some scores would give a rating that an ExactPoints can't hold, and it mustn't be rounded.
+  marks_denominator(parts) else fail :totals_too_varied
 }
 
-// Returns the sum of each score times its weight, unless a score is above its maximum.
+// Returns the sum of what each score counts as times its weight, unless a score is above its
+// maximum.
 pub fn weighted_sum(parts: [Part], common: Int, ceiling: Points) -> ExactPoints fails Problem {
   proved require sum_denominator(parts) returns denominator and denominator == common
   claim if any part in parts { part.is_above_maximum(ceiling) } {
@@ -103,14 +158,14 @@ pub fn weighted_sum(parts: [Part], common: Int, ceiling: Points) -> ExactPoints 
   for at, part in parts {
     // The running sum is exact at every step.
     invariant sum.value() == total_score(parts[..at], common)
-    invariant sum.value() <= Int.max_value() * total_weight(parts[..at], common)
 
     // With 650 typed for a score of 65.0, a candidate who failed could pass.
     if part.is_above_maximum(ceiling) { fail :score_above_maximum }
 
-    // The scores and the sum of the shares each fit in 63 bits, so the sum fits in 126.
-    share = part.weight.numerator * (common / part.weight.denominator)
-    sum = sum.checked_add(u128.mul_wide(u64(part.score.units), u64(share))) else never
+    // What a score counts as fits in 63 bits, and so does `common`, so the sum fits in 126.
+    (numerator, denominator) = part.mark_worth()
+    added = numerator * (common / Int(denominator)) * part.score.units
+    sum = sum.checked_add(u128.wrap(added)) else never
   }
 
   exact.quotient(sum, common)
@@ -139,6 +194,22 @@ pub fn common_denominator(parts: [Part]) -> Int? {
   least
 }
 
+// Returns the least denominator that suits all of the parts, or none if that doesn't fit in an Int.
+pub fn marks_denominator(parts: [Part]) -> Int? {
+  claim if result is some(least) { suits_all(parts, least) }
+  claim every other: Int {
+    if suits_all(parts, other) { result is some(least) and least <= other }
+  }
+
+  var least = 1
+  for part in parts {
+    (_, denominator) = part.mark_worth()
+    least = try least_common_multiple(least, try Int.of(denominator))
+  }
+
+  least
+}
+
 // Returns none if the answer doesn't fit in an Int.
 fn least_common_multiple(a: Int, b: Int) -> Int? {
   proved require a >= 1 and b >= 1
@@ -159,4 +230,20 @@ fn least_common_multiple(a: Int, b: Int) -> Int? {
   }
 
   (a / common).checked_mul(b)
+}
+
+// The greatest common divisor, which std has only for numbers of up to 64 bits.
+fn wide_gcd(a: i128, b: i128) -> i128 {
+  proved require a >= 1 and b >= 0
+
+  var divisor = a, rest = b
+  while rest > 0 {
+    decreases rest
+
+    next = divisor % rest
+    divisor = rest
+    rest = next
+  }
+
+  divisor
 }

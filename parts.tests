@@ -73,3 +73,43 @@ test "the largest scores and denominators don't overflow" {
   expect sum_of(List.filled(9, scored(top, most, most))) fails :weights_above_one
   expect sum_of([scored(1, 1, most), scored(1, 1, 2)]) fails :denominator_too_large
 }
+
+test "a total is a whole number from 1 to 1,000,000" {
+  expect Total.of(each(Int.min_value(), -80, 0, 1_000_001, Int.max_value())) is none
+  expect Total.of(1) == 1 and Total.of(1_000_000) == 1_000_000
+}
+
+test "a total that's out of range panics, unless it comes through `of`" {
+  total = each(-80, 0, 1_000_001)
+  sim.allow_panics(1)
+  expect tasks.isolated(() => Marking.out_of(total)) fails tasks.StopReport { .. }
+}
+
+fn at_full_marks(total: Total, numerator: Int, denominator: Int) -> Part {
+  weight = Weight(numerator, denominator)
+  Part { score: Points.units(total * 1_000_000), weight, marked: :out_of(total) }
+}
+
+test "totals are refused only if what their marks are worth needs too large a denominator" {
+  three = [
+    at_full_marks(999_983, 50, 100),
+    at_full_marks(999_979, 30, 100),
+    at_full_marks(999_961, 20, 100),
+  ]
+
+  expect sum_of(three + [at_full_marks(999_959, 0, 100)]) == ExactPoints.of(100)
+  expect sum_of(List.filled(1000, at_full_marks(999_983, 1, 1000))) == ExactPoints.of(100)
+
+  four = [999_983, 999_979, 999_961, 999_959].map(total => at_full_marks(total, 1, 4))
+  expect sum_of(four) fails :totals_too_varied
+  expect sum_of(four.map(part => Part { ..part, score: 0 })) fails :totals_too_varied
+  expect sum_of(four + [scored(0, 1, 4)]) fails :weights_above_one
+}
+
+test "totals with the largest denominators don't overflow" {
+  most = Int.max_value()
+  expect sum_of([at_full_marks(1, 1, most), at_full_marks(1, most - 1, most)])
+    == ExactPoints.of(100)
+  expect sum_of([at_full_marks(1_000_000, most, most)]) == ExactPoints.of(100)
+  expect sum_of([at_full_marks(80, 1, most), scored(0, most - 1, most)]) fails :totals_too_varied
+}

@@ -7,6 +7,7 @@ pub type Problem =
   | ceiling_needs_rounding
   | mark_above_ceiling
   | score_above_maximum
+  | totals_too_varied
 
 pub Problem is Shown {
   fn text(self) -> Text {
@@ -16,8 +17,9 @@ pub Problem is Shown {
       :denominator_too_large => "the weights have no common denominator below 2^63"
       :ceiling_needs_rounding => "the ceiling has more decimal places than the rounding rule keeps"
       :mark_above_ceiling => "the passing mark is above the ceiling"
-      :score_above_maximum =>
-        "a score is above its part's maximum, or above the ceiling if the part states none"
+      :score_above_maximum => "a score is above its part's maximum or total, or above the ceiling if the part states neither"
+      :totals_too_varied =>
+        "the totals are too varied: what their marks are worth has no common denominator below 2^63"
     }
   }
 }

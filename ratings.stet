@@ -16,6 +16,8 @@ pub type Millionths = exact.Millionths
 pub type Points = exact.Points
 pub type ExactPoints = exact.ExactPoints
 pub type Weight = exam.Weight
+pub type Total = exam.Total
+pub type Marking = exam.Marking
 pub type Part = exam.Part
 pub type Places = exact.Places
 pub type Rounding = rounding.Rounding
@@ -25,7 +27,7 @@ pub type Problem = problem.Problem
 pub data Rules { passing_mark: Points, ceiling: Points, rounding: Rounding }
 
 pub data Rating {
-  // The weighted sum of the scores. It's neither rounded nor held to the ceiling.
+  // The weighted sum of what the scores count as. It's neither rounded nor held to the ceiling.
   unaugmented: ExactPoints,
   passed: Bool,
   // As many of the preference points as fit under the ceiling, or 0 for a candidate who failed.
@@ -97,11 +99,23 @@ pub fn rate(parts: [Part], preference: Points, rules: Rules) -> Rating fails Pro
   Rating { unaugmented, passed, points_applied, augmented }
 }
 
-// Whether no score is above its part's maximum, which is the ceiling unless the part states one.
 pub spec fn are_within_maximums(parts: [Part], ceiling: Points) -> Bool {
   every part in parts {
-    if part.maximum is some(stated) { part.score <= stated } else { part.score <= ceiling }
+    is_within_maximum(part.score, part.maximum, part.marked, ceiling)
   }
+}
+
+// Whether a score is within both the maximum and the total that its part states, or within the
+// ceiling if it states neither.
+pub spec fn is_within_maximum(
+  score: Points,
+  maximum: Points?,
+  marked: Marking,
+  ceiling: Points,
+) -> Bool {
+  (if maximum is some(stated) { score <= stated })
+    and (if marked is :out_of(total) { score.units <= total * 1_000_000 })
+    and if maximum is none and marked is :in_points { score <= ceiling }
 }
 
 // Whether the rest of a rating follows from the unaugmented one, in exact arithmetic.

@@ -206,3 +206,78 @@ test "denominators are refused as they're written, even if they would reduce" {
   halves = [4_294_967_311, 4_294_967_357].map(n => Part { score: 80, weight: Weight(n, 2 * n) })
   expect rate(halves, 5, usual) fails :denominator_too_large
 }
+
+fn written_and_oral(written: Points, oral: Points) -> List<Part> {
+  [
+    Part { score: written, weight: Weight(2, 3), marked: :out_of(80) },
+    Part { score: oral, weight: Weight(1, 3), marked: :out_of(25) },
+  ]
+}
+
+test "a score counts as its percentage of the total" {
+  var parts = written_and_oral(60, 21)
+  rating = rate(parts, 5, usual)
+  expect summary(rating) == "78 passed, +5, 83"
+  expect usual.rounding.format(rating.augmented) == "83.00"
+
+  parts[0] = Part { ..parts[0], score: 30, marked: :out_of(40) }
+  expect rate(parts, 5, usual) == rating
+}
+
+test "a fraction of a mark counts, and can decide a pass" {
+  expect summary(rate(written_and_oral(56, 17.5), 10, usual)) == "70 passed, +10, 80"
+  expect summary(rate(written_and_oral(55.5, 17.5), 10, usual)) == "69.583333... failed, +0, 69.58"
+}
+
+test "a percentage isn't rounded" {
+  // These count as 66.666... and 73.333..., which cut to six places would just fail.
+  parts = [
+    Part { score: 2, weight: Weight(1, 2), marked: :out_of(3) },
+    Part { score: 11, weight: Weight(1, 2), marked: :out_of(15) },
+  ]
+
+  expect summary(rate(parts, 5, usual)) == "70 passed, +5, 75"
+  expect summary(rate([Part { ..parts[0], weight: Weight(1, 1) }], 5, Rules {
+    ..usual,
+    passing_mark: 66.666667,
+  })) == "66.666666... failed, +0, 66.67"
+}
+
+test "a total takes the ceiling's place, in its own part only" {
+  written = Part { score: 150, weight: Weight(2, 3), marked: :out_of(200) }
+  oral = Part { score: 84, weight: Weight(1, 3) }
+  expect rate([written, oral], 5, usual) == rate(written_and_oral(60, 21), 5, usual)
+  expect rate([written, Part { ..oral, score: 101 }], 5, usual) fails :score_above_maximum
+}
+
+test "full marks count as 100, whatever the ceiling is" {
+  full = written_and_oral(80, 25)
+  expect summary(rate(full, 5, usual)) == "100 passed, +0, 100"
+  expect summary(rate(full, 5, Rules { ..usual, ceiling: 110 })) == "100 passed, +5, 105"
+}
+
+test "the lower of a part's total and its maximum applies" {
+  var parts = written_and_oral(each(80.000001, 80.5, Points.units(Int.max_value())), 21)
+  parts[0].maximum = each<Points?>(none, 90, Points.units(Int.max_value()))
+  expect rate(parts, 5, usual) fails :score_above_maximum
+
+  parts[0] = Part { ..parts[0], score: 60, maximum: 50 }
+  expect rate(parts, 5, usual) fails :score_above_maximum
+
+  parts[0].maximum = 60
+  expect rate(parts, 5, usual) == rate(written_and_oral(60, 21), 5, usual)
+}
+
+test "a part with no weight still has its total as a maximum" {
+  unweighted = Part { score: 11, weight: Weight(0, 1), marked: :out_of(10) }
+  expect rate(written_and_oral(60, 21) + [unweighted], 5, usual) fails :score_above_maximum
+}
+
+test "the smallest and largest totals are rated" {
+  parts = [
+    Part { score: 0.75, weight: Weight(2, 3), marked: :out_of(1) },
+    Part { score: 840_000, weight: Weight(1, 3), marked: :out_of(1_000_000) },
+  ]
+
+  expect summary(rate(parts, 5, usual)) == "78 passed, +5, 83"
+}

@@ -1,6 +1,6 @@
 // What a candidate is shown. A rating that's right but misprinted is appealed like a wrong one.
 
-import ratings { ExactPoints, Part, Points, Problem, Rounding, Rules, Weight, read_points }
+import ratings { ExactPoints, Part, Points, Problem, Rounding, Rules, Total, Weight, read_points }
 
 fn places_in(printed: Str) -> Int { (printed.cut('.').1 else "").size }
 
@@ -79,7 +79,21 @@ test "a refusal says what was wrong" {
   expect refusal([Weight(1, 1)], Rules { ..usual, passing_mark: 700 })
     == "the passing mark is above the ceiling"
   expect refusal([Weight(1, 1)], Rules { ..usual, ceiling: 79 })
-    == "a score is above its part's maximum, or above the ceiling if the part states none"
+    == "a score is above its part's maximum or total, or above the ceiling if the part states neither"
+}
+
+fn refusal_out_of(totals: [Total], rules: Rules) -> Text {
+  weight = Weight(1, totals.size)
+  parts = totals.map(total => Part { score: 80, weight, marked: :out_of(total) })
+  _ = ratings.rate(parts, 0, rules) catch problem { return "{problem}" }
+  "not refused"
+}
+
+test "a refusal that comes of a total says what was wrong" {
+  expect refusal_out_of([79], usual)
+    == "a score is above its part's maximum or total, or above the ceiling if the part states neither"
+  expect refusal_out_of([999_983, 999_979, 999_961, 999_959], usual)
+    == "the totals are too varied: what their marks are worth has no common denominator below 2^63"
 }
 
 test "no two problems have the same words" {

@@ -8,6 +8,7 @@ pub type Problem =
   | mark_above_ceiling
   | score_above_maximum
   | totals_too_varied
+  | ceiling_below_full_marks
 
 pub Problem is Shown {
   fn text(self) -> Text {
@@ -20,6 +21,8 @@ pub Problem is Shown {
       :score_above_maximum => "a score is above its part's maximum or total, or above the ceiling if the part states neither"
       :totals_too_varied =>
         "the totals are too varied: what their marks are worth has no common denominator below 2^63"
+      :ceiling_below_full_marks =>
+        "the ceiling is below 100, which full marks count as in a part that states a total"
     }
   }
 }

@@ -45,6 +45,8 @@ pub fn rate(parts: [Part], preference: Points, rules: Rules) -> Rating fails Pro
     fails refusal
   } else if rules.passing_mark > rules.ceiling {
     fails :mark_above_ceiling
+  } else if rules.ceiling < 100 and any part in parts { part.marked is :out_of(_) } {
+    fails :ceiling_below_full_marks
   } else if not are_within_maximums(parts, rules.ceiling) {
     fails :score_above_maximum
   } else {
@@ -65,6 +67,11 @@ pub fn rate(parts: [Part], preference: Points, rules: Rules) -> Rating fails Pro
 
   // With 700 typed for a mark of 70.0, everyone would fail, with no warning.
   if rules.passing_mark > rules.ceiling { fail :mark_above_ceiling }
+
+  // With a ceiling of 10, a tenth of the marks would be enough to reach it.
+  if rules.ceiling < Points(exam.full_marks) and parts.any(part => part.marked is :out_of(_)) {
+    fail :ceiling_below_full_marks
+  }
 
   unaugmented = exam.weighted_sum(parts, common, rules.ceiling)
 

@@ -281,3 +281,18 @@ test "the smallest and largest totals are rated" {
 
   expect summary(rate(parts, 5, usual)) == "78 passed, +5, 83"
 }
+
+test "a ceiling below 100 is refused if any part states a total, even one with no weight" {
+  rules = Rules { ..usual, ceiling: each(70, 99, 99.99) }
+  plain = equal_parts([70])
+  unweighted = Part { score: 0, weight: Weight(0, 1), marked: :out_of(10) }
+  expect rate(plain, 0, rules).augmented == 70
+  expect rate(plain + [unweighted], 0, rules) fails :ceiling_below_full_marks
+}
+
+test "a ceiling below 100 comes after the mark's problem, and before the score's" {
+  parts = written_and_oral(81, 21)
+  expect rate(parts, 0, Rules { ..usual, ceiling: 99 }) fails :ceiling_below_full_marks
+  expect rate(parts, 0, Rules { ..usual, ceiling: 10 }) fails :mark_above_ceiling
+  expect rate(parts[..1], 0, Rules { ..usual, ceiling: 99 }) fails :weights_below_one
+}

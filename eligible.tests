@@ -1,4 +1,4 @@
-import ./ratings { Points, Rounding, Weight }
+import ./ratings { Points, Rounding, Total, Weight }
 
 const usual = Rules {
   passing_mark: 70,
@@ -129,6 +129,56 @@ test "a list's refusal says what was wrong" {
     `candidate "J": the number of scores isn't the number of parts`,
     `candidate "K": a score is above its part's maximum or total, or above the ceiling if the part states neither`,
   ]
+}
+
+const with_totals = [
+  ExamPart { weight: Weight(2, 3), marked: :out_of(80) },
+  ExamPart { weight: Weight(1, 3), marked: :out_of(25) },
+]
+
+const as_marked: List<Candidate> = [
+  sat("A", [60, 21]),
+  sat("B", [64, 18.5]),
+  sat("C", [52, 22.25], 5),
+  sat("D", [48, 20], 10),
+]
+
+test "a list is made from scores as they were marked" {
+  list = make_list(with_totals, [:unaugmented, :score(0)], as_marked, usual)
+  expect ranks(list.ranked) == "1 B, 2 A, 3 C"
+  expect list.ranked.map(entry => summary(entry.id, entry.rating))
+    == ["B 78 78.00", "A 78 78.00", "C 73 78.00"]
+  expect list.failed.map(one => summary(one.id, one.rating)) == ["D 66.666666... 66.67"]
+}
+
+test "a score above its part's total is a fault, and one that's only above the ceiling isn't" {
+  faults: List<Fault> = [Fault { id: "K", reason: :score_above_maximum }]
+  given = as_marked + [sat("K", [60, 26])]
+  expect make_list(
+    with_totals,
+    [:unaugmented, :score(0)],
+    given,
+    usual,
+  ) fails ListProblem.candidates_at_fault(faults)
+
+  mixed = [ExamPart { weight: Weight(2, 3), marked: :out_of(200) }, exam[1]]
+  expect make_list(mixed, [], [sat("A", [150, 84], 5)], usual).ranked[0].rating.augmented == 83
+}
+
+test "a ceiling below 100 is the last of an exam's own problems, even with no candidates" {
+  rules = Rules { ..usual, ceiling: 99 }
+  given = each<List<Candidate>>([], [sat("A", [81, 21])])
+  tie_breaks = each<List<TieBreak>>([], [:score(2)])
+  expect make_list(with_totals, tie_breaks, given, rules) fails :exam(:ceiling_below_full_marks)
+  expect make_list(with_totals, tie_breaks, given, Rules { ..usual, ceiling: 10 }) fails :exam(
+    :mark_above_ceiling
+  )
+}
+
+test "totals that are too varied are refused, even with no candidates" {
+  totals: List<Total> = [999_983, 999_979, 999_961, 999_959]
+  varied = totals.map(total => ExamPart { weight: Weight(1, 4), marked: :out_of(total) })
+  expect make_list(varied, [], [], usual) fails :exam(:totals_too_varied)
 }
 
 fn by_preference() -> EligibleList { make_list(exam, [:preference, :unaugmented], nine, usual) }

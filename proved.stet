@@ -396,6 +396,6 @@ pub spec fn is_improvement(
     and was.scores.size == exam.size
     and now.scores.size == exam.size
     and every at in 0..exam.size {
-      was.scores[at] <= now.scores[at] <= (exam[at].maximum else ceiling)
+      was.scores[at] <= now.scores[at] and exam[at].admits(now.scores[at], ceiling)
     }
 }

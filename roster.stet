@@ -3,11 +3,11 @@
 part proofs/papers
 
 import ./parts
-import ./ratings { Part, Points, Rating, Rules, Weight }
+import ./ratings { Marking, Part, Points, Rating, Rules, Weight }
 import ./refusals { Fault, ListProblem, Reason }
 
 // What's the same about a part for every candidate. The fields mean what they do in a Part.
-pub data ExamPart { weight: Weight, maximum: Points? = none }
+pub data ExamPart { weight: Weight, maximum: Points? = none, marked: Marking = :in_points }
 
 pub data Candidate {
   id: Text,
@@ -20,7 +20,11 @@ pub data Candidate {
 pub data Rated { candidate: Candidate, rating: Rating }
 
 internal fn ExamPart.scored(self, score: Points) -> Part {
-  Part { score, weight: @weight, maximum: @maximum }
+  Part { score, weight: @weight, maximum: @maximum, marked: @marked }
+}
+
+internal spec fn ExamPart.admits(self, score: Points, ceiling: Points) -> Bool {
+  ratings.is_within_maximum(score, @maximum, @marked, ceiling)
 }
 
 // Whether the identifiers rise, so that none is there twice.
@@ -61,7 +65,7 @@ pub spec fn fault_of(
     :repeated_id
   } else if one.scores.size != exam.size {
     :wrong_number_of_scores
-  } else if any at in 0..exam.size { one.scores[at] > (exam[at].maximum else ceiling) } {
+  } else if any at in 0..exam.size { not exam[at].admits(one.scores[at], ceiling) } {
     :score_above_maximum
   } else {
     none
@@ -88,8 +92,8 @@ pub spec fn are_the_faults(
     }
 }
 
-// Refuses rules or weights that `rate` would. No score of 0 is above its maximum, so whatever is
-// wrong with a blank paper is wrong with the exam.
+// Refuses rules, weights or totals that `rate` would. No score of 0 is above its maximum, so
+// whatever is wrong with a blank paper is wrong with the exam.
 pub fn check_exam(exam: [ExamPart], rules: Rules) fails ListProblem {
   claim if ratings.rate(blank_paper(exam), 0, rules) fails problem {
     fails :exam(given) and given == problem and problem is not :score_above_maximum
@@ -142,12 +146,16 @@ fn in_order(candidates: [Candidate]) -> List<Candidate> {
   candidates.sorted_by(candidate => candidate.id[..])
 }
 
-// The candidate's scores with their weights and maximums, as `rate` takes them.
+// The candidate's scores with their weights, maximums and totals, as `rate` takes them.
 pub fn paper(exam: [ExamPart], candidate: Candidate) -> List<Part> {
   proved require candidate.scores.size == exam.size
   claim result.size == exam.size and every at in 0..exam.size {
-    result[at]
-      == Part { score: candidate.scores[at], weight: exam[at].weight, maximum: exam[at].maximum }
+    result[at] == Part {
+      score: candidate.scores[at],
+      weight: exam[at].weight,
+      maximum: exam[at].maximum,
+      marked: exam[at].marked,
+    }
   }
 
   List.filled_by(exam.size, at => exam[at].scored(candidate.scores[at]))

@@ -49,15 +49,17 @@ fn Draw.amounts(self, picks: [Pick]) -> List<Int> {
   })
 }
 
-fn list_of(draws: [Draw], picks: [Pick]) -> EligibleList {
-  tie_breaks = picks.map(pick => match pick {
+fn tie_breaks(picks: [Pick]) -> List<TieBreak> {
+  picks.map(pick => match pick {
     :preference => TieBreak.preference
     :unaugmented => TieBreak.unaugmented
     :written => TieBreak.score(0)
     :oral => TieBreak.score(1)
   })
+}
 
-  eligible.make_list(exam, tie_breaks, draws.map(draw => draw.candidate()), rules)
+fn list_of(draws: [Draw], picks: [Pick]) -> EligibleList {
+  eligible.make_list(exam, tie_breaks(picks), draws.map(draw => draw.candidate()), rules)
 }
 
 fn first_of_each_id(draws: [Draw]) -> List<Draw> {
@@ -89,6 +91,29 @@ test "a list matches the model" (drawn: List<Draw>, picks: List<Pick>) {
   expect list.ranked == ranked
   expect list.failed == failed.map(draw => Unranked { id: ids[draw.id], rating: draw.rating() })
   expect list_of(draws.reversed(), picks) == list
+}
+
+test "a list from scores out of totals is the list from their percentages" (
+  drawn: List<Draw>,
+  picks: List<Pick>,
+) {
+  with_totals = [
+    ExamPart { ..exam[0], marked: :out_of(4) },
+    ExamPart { ..exam[1], marked: :out_of(8) },
+  ]
+  as_marked = first_of_each_id(drawn).map(draw => draw.candidate())
+  percentages = as_marked.map(one => Candidate {
+    ..one,
+    scores: [
+      Points.units(one.scores[0].units * 100 / 4),
+      Points.units(one.scores[1].units * 100 / 8),
+    ],
+  })
+
+  out_of_100 = Rules { ..rules, passing_mark: 25, ceiling: 100 }
+  plain = exam.map(part => ExamPart { weight: part.weight })
+  expect eligible.make_list(with_totals, tie_breaks(picks), as_marked, out_of_100)
+    == eligible.make_list(plain, tie_breaks(picks), percentages, out_of_100)
 }
 
 test "a certificate matches the model" (

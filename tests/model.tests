@@ -1,7 +1,7 @@
 // Compares the package with the spec's words, worked in schoolbook fractions of any size.
 
 import big { Integer }
-import ratings { ExactPoints, Part, Points, Rounding, Rules, Weight }
+import ratings { ExactPoints, Part, Points, Rounding, Rules, Total, Weight }
 
 // A number of points. The denominator is positive, and nothing is ever reduced.
 data Fraction { numerator: Integer, denominator: Integer }
@@ -30,9 +30,9 @@ fn Fraction.minus(self, other: Fraction) -> Fraction { @plus(other.times(fractio
 fn Fraction.is_below(self, other: Fraction) -> Bool { @minus(other).numerator.negative }
 
 fn Fraction.rounded(self, rule: Rounding) -> Fraction {
-  scale = Integer.from_int(10).pow(rule.places)
-  steps = @numerator.mul(scale).div_rounded(@denominator, rule.mode) else panic("it's positive")
-  Fraction { numerator: steps, denominator: scale }
+  unit = Integer.from_int(10).pow(rule.places)
+  steps = @numerator.mul(unit).div_rounded(@denominator, rule.mode) else panic("it's positive")
+  Fraction { numerator: steps, denominator: unit }
 }
 
 // Whether the amount has this value, and is in lowest terms.
@@ -42,11 +42,16 @@ fn Fraction.matches(self, amount: ExactPoints) -> Bool {
     and amount.remainder.gcd(amount.divisor) == 1
 }
 
+// What one of the part's marks counts as.
+fn scale(part: Part) -> Fraction {
+  if part.marked is :out_of(total) { fraction(100, total) } else { fraction(1, 1) }
+}
+
 fn expect_rating(parts: [Part], preference: Points, rules: Rules) {
   var unaugmented = fraction(0, 1)
   for part in parts {
     weight = fraction(part.weight.numerator, part.weight.denominator)
-    unaugmented = unaugmented.plus(of_points(part.score).times(weight))
+    unaugmented = unaugmented.plus(of_points(part.score).times(scale(part)).times(weight))
   }
 
   passed = not unaugmented.is_below(of_points(rules.passing_mark))
@@ -63,16 +68,44 @@ fn expect_rating(parts: [Part], preference: Points, rules: Rules) {
   expect ratings.rate(parts.reversed(), preference, rules) == rating
 }
 
-fn is_over(part: Part, rules: Rules) -> Bool {
-  of_points(part.maximum else rules.ceiling).is_below(of_points(part.score))
+fn full_marks(part: Part) -> Points? {
+  if part.marked is :out_of(total) { Points.units(total * 1_000_000) } else { none }
 }
 
-// Input that's refused is then put right, so that every draw tests the arithmetic too.
+fn is_over(part: Part, rules: Rules) -> Bool {
+  limits = [part.maximum, full_marks(part)].filter_map(limit => limit)
+  of_points(limits.min() else rules.ceiling).is_below(of_points(part.score))
+}
+
+// Only the weight of a part that states no total is taken as it's written.
+fn are_too_varied(parts: [Part]) -> Bool {
+  var common = Integer.from_int(1)
+  for part in parts {
+    worth = fraction(part.weight.numerator, part.weight.denominator).times(scale(part))
+    numerator = if part.marked is :in_points { common } else { common.mul(worth.numerator) }
+    shared = numerator.magnitude.gcd(worth.denominator.magnitude).to_integer()
+    common = common.mul(worth.denominator).div_rounded(shared, :down) else panic("it's positive")
+  }
+
+  common.to_int() is none
+}
+
+// Rules and scores that are refused are then put right, so that they test the arithmetic too.
 fn expect_model(parts: [Part], preference: Points, drawn: Rules) {
+  if are_too_varied(parts) {
+    expect ratings.rate(parts, preference, drawn) fails :totals_too_varied
+    return
+  }
+
   var rules = drawn
   if of_points(rules.ceiling).is_below(of_points(rules.passing_mark)) {
     expect ratings.rate(parts, preference, rules) fails :mark_above_ceiling
     rules.passing_mark = rules.ceiling
+  }
+
+  if rules.ceiling < 100 and parts.any(part => full_marks(part) is not none) {
+    expect ratings.rate(parts, preference, rules) fails :ceiling_below_full_marks
+    rules.ceiling = 100
   }
 
   if parts.any(part => is_over(part, rules)) {
@@ -81,7 +114,8 @@ fn expect_model(parts: [Part], preference: Points, drawn: Rules) {
   }
 
   allowed = parts.map(part => if is_over(part, rules) {
-    Part { ..part, maximum: part.score }
+    score = min(part.score, full_marks(part) else part.score)
+    Part { ..part, score, maximum: score }
   } else {
     part
   })
@@ -136,4 +170,53 @@ test "huge scores and denominators match the model" (
   }
 
   expect_model(parts, preference, Rules { ..rules, ceiling })
+}
+
+type SmallTotal = Int where 1 <= it <= 6
+
+// A score is often just on or over its total, and the ceiling on either side of 100.
+test "small exams with totals match the model" (
+  first: (Quarters, SmallShare, Quarters?, SmallTotal),
+  others: List<(Quarters, SmallShare, Quarters?, SmallTotal?)>,
+  preference: Quarters,
+  mark: Quarters,
+  rounding: Rounding,
+) {
+  rows = [(first.0, first.1, first.2, SmallTotal.of(first.3))] + others
+  var parts = exam(rows.map(((score, share, maximum, _)) => {
+    (quarters(score), Int(share), maximum.map(count => quarters(count)))
+  }))
+
+  for at, row in rows {
+    if row.3 is some(total) { parts[at].marked = :out_of(total) }
+  }
+
+  rules = Rules {
+    passing_mark: Points.units(mark * 5_000_000),
+    ceiling: each(99, 100, 110),
+    rounding,
+  }
+
+  expect_model(parts, quarters(preference), rules)
+}
+
+type Bits = Int where 0 <= it <= 62
+
+// The shares are of every size, so that the denominators fall on both sides of 2^63.
+test "huge totals and denominators match the model" (
+  drawn: [(Points, LargeShare, Total?); 3],
+  dropped: Bits,
+  preference: Points,
+  mark: Quarters,
+  rounding: Rounding,
+) {
+  var parts = exam(drawn.map(((score, share, _)) => (score, max(share >> dropped, 1), none)))
+  for at, (score, _, stated) in drawn {
+    total = stated else continue
+    parts[at].marked = :out_of(total)
+    parts[at].score = Points.units(score.units % (total * 1_100_000))
+  }
+
+  rules = Rules { passing_mark: Points.units(mark * 5_000_000), ceiling: 110, rounding }
+  expect_model(parts, preference, rules)
 }

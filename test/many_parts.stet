@@ -19,11 +19,20 @@ fn main() -> u8 {
   Console.print(found)
   if found != "69.999999... false 70.00" { return 1 }
 
-  // A slip is found even in the very last part.
-  parts[count - 1].score = 750
-  _ = ratings.rate(parts, 5, rules) catch problem {
-    return if problem is :score_above_maximum { 0 } else { 1 }
+  if not finds_a_slip(edit parts, rules) { return 1 }
+
+  // Twice those scores, out of 200, are the same percentages.
+  for at in 0..count {
+    parts[at].score = Points.units(2 * (65_000_000 + at))
+    parts[at].marked = :out_of(200)
   }
 
-  1
+  if ratings.rate(parts, 5, rules) == rating and finds_a_slip(edit parts, rules) { 0 } else { 1 }
+}
+
+// A slip is found even in the very last part.
+fn finds_a_slip(edit parts: [Part], rules: Rules) -> Bool {
+  parts[count - 1].score = 750
+  _ = ratings.rate(parts, 5, rules) catch problem { return problem is :score_above_maximum }
+  false
 }

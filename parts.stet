@@ -1,6 +1,6 @@
 // Exam parts, and the exact sum of their weighted scores.
 
-part proofs/multiples
+part proofs/marks, proofs/multiples
 
 import u128
 import ./exact { ExactPoints, Points }
@@ -39,11 +39,28 @@ internal fn Part.is_above_maximum(self, ceiling: Points) -> Bool {
 // What one mark adds to the rating, as a numerator and a denominator. With a total it's in lowest
 // terms, so that totals get as few exams refused as they can.
 fn Part.mark_worth(self) -> (i128, i128) {
+  claim result.0 >= 0 and result.1 >= 1
+  claim every common: Int {
+    if common >= 1 { @suits(common) == (common % result.1 == 0) }
+  }
+
+  claim every common: Int {
+    if common >= 1 and @suits(common) { @mark_over(common) == result.0 * (common / result.1) }
+  }
+
   :out_of(total) = @marked else return (@weight.numerator, @weight.denominator)
   numerator = i128(@weight.numerator) * full_marks
   denominator = i128(@weight.denominator) * total
-  common = wide_gcd(denominator, numerator)
-  (numerator / common, denominator / common)
+  factor = wide_gcd(denominator, numerator)
+  prove every common: Int {
+    if common >= 1 {
+      is_whole_when_reduced(numerator, denominator, factor, common)
+    }
+  } by {
+    reducing_keeps_multiples(numerator, denominator, common)
+  }
+
+  (numerator / factor, denominator / factor)
 }
 
 fn is_share(numerator: Int, denominator: Int) -> Bool {
@@ -79,6 +96,11 @@ pub spec fn total_weight(parts: [Part], common: Int) -> Int {
   parts.sum(part => part.weight.over(common))
 }
 
+// A score counts as its percentage of this, which for a part with no total is the score itself.
+pub spec fn Part.out_of(self) -> Int {
+  if @marked is :out_of(total) { total } else { 100 }
+}
+
 // What one mark adds to the rating, as a numerator over a denominator that suits the part.
 pub spec fn Part.mark_over(self, common: Int) -> Int {
   match @marked {
@@ -96,6 +118,8 @@ pub spec fn Part.suits(self, common: Int) -> Bool {
 }
 
 pub spec fn suits_all(parts: [Part], common: Int) -> Bool {
+  opaque
+
   common >= 1 and every part in parts { part.suits(common) }
 }
 
@@ -125,11 +149,14 @@ pub fn sum_denominator(parts: [Part]) -> Int fails Problem {
     fails :denominator_too_large
   }
 
+  claim if succeeds { suits_all(parts, result) }
+
   common = common_denominator(parts) else fail :denominator_too_large
 
   var weight = 0, has_total = false
   for at, part in parts {
     invariant 0 <= weight <= common and weight == total_weight(parts[..at], common)
+    invariant has_total == any earlier in parts[..at] { earlier.marked is :out_of(_) }
 
     share = part.weight.numerator * (common / part.weight.denominator)
     if share > common - weight { fail :weights_above_one }
@@ -158,13 +185,16 @@ pub fn weighted_sum(parts: [Part], common: Int, ceiling: Points) -> ExactPoints 
   for at, part in parts {
     // The running sum is exact at every step.
     invariant sum.value() == total_score(parts[..at], common)
+    invariant sum.value() <= Int.max_value() * common
+    invariant every earlier in parts[..at] { not earlier.is_above_maximum(ceiling) }
 
     // With 650 typed for a score of 65.0, a candidate who failed could pass.
     if part.is_above_maximum(ceiling) { fail :score_above_maximum }
 
     // What a score counts as fits in 63 bits, and so does `common`, so the sum fits in 126.
+    proof sum_fits(parts, at, common, ceiling)
     (numerator, denominator) = part.mark_worth()
-    added = numerator * (common / Int(denominator)) * part.score.units
+    added = i128(common / Int(denominator)) * part.score.units * numerator
     sum = sum.checked_add(u128.wrap(added)) else never
   }
 
@@ -202,7 +232,12 @@ pub fn marks_denominator(parts: [Part]) -> Int? {
   }
 
   var least = 1
-  for part in parts {
+  for at, part in parts {
+    invariant least >= 1 and suits_all(parts[..at], least)
+    invariant every other: Int {
+      if suits_all(parts, other) { other % least == 0 }
+    }
+
     (_, denominator) = part.mark_worth()
     least = try least_common_multiple(least, try Int.of(denominator))
   }
@@ -235,9 +270,12 @@ fn least_common_multiple(a: Int, b: Int) -> Int? {
 // The greatest common divisor, which std has only for numbers of up to 64 bits.
 fn wide_gcd(a: i128, b: i128) -> i128 {
   proved require a >= 1 and b >= 0
+  claim result == euclid.bezout(a, b).0
 
   var divisor = a, rest = b
   while rest > 0 {
+    invariant divisor >= 1 and rest >= 0
+    invariant euclid.bezout(divisor, rest).0 == euclid.bezout(a, b).0
     decreases rest
 
     next = divisor % rest

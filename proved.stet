@@ -70,8 +70,12 @@ pub proof fn any_input_is_answered(
 // A score or a mark that's too high never decides a result, even in a part that has no weight.
 pub proof fn too_high_is_never_rated(exam: [Part], preference: Points, rules: Rules) {
   claim if rate(exam, preference, rules) returns _ {
-    rules.passing_mark <= rules.ceiling
-      and every part in exam { part.score <= (part.maximum else rules.ceiling) }
+    rules.passing_mark <= rules.ceiling and every part in exam {
+      (if part.maximum is some(stated) { part.score <= stated }) and match part.marked {
+        :in_points => part.score <= (part.maximum else rules.ceiling)
+        :out_of(total) => part.score.units <= total * 1_000_000
+      }
+    }
   }
 }
 
@@ -82,10 +86,10 @@ pub proof fn reaching_the_ceiling_passes(exam: [Part], preference: Points, rules
   }
 }
 
-// An unaugmented rating is only ever above the ceiling if some part allows extra credit.
+// An unaugmented rating is only ever above the ceiling if a part with no total allows extra credit.
 pub proof fn only_extra_credit_tops_the_ceiling(exam: [Part], preference: Points, rules: Rules) {
   require every part in exam {
-    not (part.maximum is some(stated) and stated > rules.ceiling)
+    not (part.marked is :in_points and part.maximum is some(stated) and stated > rules.ceiling)
   }
 
   claim if rate(exam, preference, rules) returns rating {
@@ -100,15 +104,11 @@ pub proof fn only_extra_credit_tops_the_ceiling(exam: [Part], preference: Points
 // Stating, changing or dropping a maximum gives the same rating, so long as it admits the score.
 pub proof fn a_maximum_is_only_a_limit(a: [Part], b: [Part], preference: Points, rules: Rules) {
   require a.size == b.size, ratings.are_within_maximums(b, rules.ceiling)
-  require every at in 0..a.size { a[at].score == b[at].score and a[at].weight == b[at].weight }
+  require every at in 0..a.size { a[at] == Part { ..b[at], maximum: a[at].maximum } }
   claim if rate(a, preference, rules) returns rating { rate(b, preference, rules) == rating }
 
-  // Neither sum is above the other, so they're equal.
-  sum_keeps_order(a, b)
-  sum_keeps_order(b, a)
-  if rate(a, preference, rules) returns rating and rate(b, preference, rules) returns other {
-    exact.equal_values_are_equal(rating.unaugmented, other.unaugmented)
-  }
+  parts.denominator_ignores_scores(a, b)
+  ratings_agree(a, b, preference, rules)
 }
 
 // Listing the parts in another order gives the same rating, or the same refusal.
@@ -118,6 +118,12 @@ pub proof fn order_is_ignored(a: [Part], b: [Part], preference: Points, rules: R
   claim if rate(a, preference, rules) fails refusal { rate(b, preference, rules) fails refusal }
 
   sum_ignores_order(a, b)
+  if rate(a, preference, rules) returns rating
+      and rate(b, preference, rules) returns other
+      and parts.sum_denominator(a) returns common {
+    spec sum = parts.total_score(a, common)
+    equal_quotients(rating.unaugmented, other.unaugmented, sum, common, sum, common)
+  }
 }
 
 // Staff who write a weight as 30/100 get the same rating as those who write 3/10. One of them may
@@ -125,17 +131,25 @@ pub proof fn order_is_ignored(a: [Part], b: [Part], preference: Points, rules: R
 pub proof fn spelling_is_ignored(a: [Part], b: [Part], preference: Points, rules: Rules) {
   require is_same_exam(a, b)
   claim if rate(a, preference, rules) returns rating {
-    rate(b, preference, rules) fails :denominator_too_large or rate(b, preference, rules) == rating
+    rate(b, preference, rules) fails :denominator_too_large
+      or (rate(b, preference, rules) fails :totals_too_varied
+        and any part in b { part.marked is :out_of(_) })
+      or rate(b, preference, rules) == rating
   }
 
-  sum_ignores_spelling(a, b, preference, rules)
+  ratings_agree(a, b, preference, rules)
+  if parts.common_denominator(a) is some(common_a)
+      and parts.common_denominator(b) is some(common_b) {
+    weights_ignore_spelling(a, b, common_a, common_b)
+  }
 }
 
-// Whether the scores and their maximums are the same, and the weights have the same values.
+// Whether the scores, maximums and totals are the same, and the weights have the same values.
 pub spec fn is_same_exam(a: [Part], b: [Part]) -> Bool {
   a.size == b.size and every at in 0..a.size {
     a[at].score == b[at].score
       and a[at].maximum == b[at].maximum
+      and a[at].marked == b[at].marked
       and a[at].weight.numerator * b[at].weight.denominator
         == b[at].weight.numerator * a[at].weight.denominator
   }
@@ -165,7 +179,7 @@ pub proof fn points_never_hurt(exam: [Part], fewer: Points, more: Points, rules:
   }
 }
 
-// A rating is an average, so it's never below all of the scores, or above all of them. In
+// A rating is an average, so it's never below what all of the scores count as, or above that. In
 // particular, the same score in every part is that rating, whatever the weights are.
 pub proof fn rating_is_among_the_scores(
   exam: [Part],
@@ -174,48 +188,39 @@ pub proof fn rating_is_among_the_scores(
   preference: Points,
   rules: Rules,
 ) {
-  require every part in exam { lowest <= part.score <= highest }
+  require every part in exam {
+    lowest.units * part.out_of() <= 100 * part.score.units <= highest.units * part.out_of()
+  }
+
   claim if rate(exam, preference, rules) returns rating {
     lowest.units * rating.unaugmented.divisor
       <= rating.unaugmented.dividend()
       <= highest.units * rating.unaugmented.divisor
   }
 
-  if parts.sum_denominator(exam) returns common and rate(exam, preference, rules) returns rating {
-    total_is_between(exam, lowest, highest, common)
-    quotient_is_between(
-      rating.unaugmented,
-      parts.total_score(exam, common),
-      common,
-      lowest,
-      highest,
-    )
-  }
+  rating_is_between(exam, lowest.units, highest.units, 1, preference, rules)
 }
 
-// Whoever scores at least the mark in every part passes, and whoever is under it in every part
-// fails.
+// Whoever's score counts as at least the mark in every part passes, and whoever's counts as less in
+// every part fails.
 pub proof fn a_clear_result_stands(exam: [Part], preference: Points, rules: Rules) {
-  claim if rate(exam, preference, rules) returns rating {
-    if exam.all(part => part.score >= rules.passing_mark) { rating.passed }
-  }
+  spec mark = rules.passing_mark.units
 
   claim if rate(exam, preference, rules) returns rating {
-    if exam.all(part => part.score < rules.passing_mark) { not rating.passed }
+    if every part in exam { 100 * part.score.units >= mark * part.out_of() } { rating.passed }
   }
 
-  if exam.all(part => part.score >= rules.passing_mark) {
-    rating_is_among_the_scores(
-      exam,
-      rules.passing_mark,
-      Points.units(Int.max_value()),
-      preference,
-      rules,
-    )
+  claim if rate(exam, preference, rules) returns rating {
+    if every part in exam { 100 * part.score.units < mark * part.out_of() } { not rating.passed }
   }
 
-  if exam.size > 0 and exam.all(part => part.score < rules.passing_mark) {
-    rating_is_among_the_scores(exam, 0, rules.passing_mark - 0.000001, preference, rules)
+  if every part in exam { 100 * part.score.units >= mark * part.out_of() } {
+    rating_is_between(exam, mark, 100 * Int.max_value(), 1, preference, rules)
+  }
+
+  // A percentage that's under the mark is under it by at least a millionth of a millionth.
+  if every part in exam { 100 * part.score.units < mark * part.out_of() } {
+    rating_is_between(exam, 0, mark * 1_000_000 - 1, 1_000_000, preference, rules)
   }
 }
 
@@ -233,7 +238,8 @@ pub proof fn better_scores_never_hurt(
       and (not lower.passed or rate(better, preference, rules).passed)
   }
 
-  sum_keeps_order(worse, better)
+  parts.denominator_ignores_scores(worse, better)
+  sum_keeps_order(worse, better, preference, preference, rules)
   if rate(worse, preference, rules) returns lower
       and rate(better, preference, rules) returns higher {
     finals_keep_order(lower, higher, preference, rules)
@@ -242,8 +248,9 @@ pub proof fn better_scores_never_hurt(
 
 // Whether these are results of the same exam, and no score in `a` is above the one in `b`.
 pub spec fn is_no_better(a: [Part], b: [Part]) -> Bool {
-  a.size == b.size
-    and every at in 0..a.size { a[at].weight == b[at].weight and a[at].score <= b[at].score }
+  a.size == b.size and every at in 0..a.size {
+    a[at].weight == b[at].weight and a[at].marked == b[at].marked and a[at].score <= b[at].score
+  }
 }
 
 // Nobody is told that they passed and then given a rating below the mark, provided that the mark

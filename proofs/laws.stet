@@ -13,40 +13,92 @@ proof fn sum_ignores_order(a: [Part], b: [Part]) {
 
   denominator_ignores_order(a, b)
   if parts.sum_denominator(a) returns common {
-    permutation_sum(a, b, part => part.score.units * part.weight.over(common))
+    permutation_sum(a, b, part => part.score.units * part.mark_over(common))
   }
 }
 
 proof fn denominator_ignores_order(a: [Part], b: [Part]) {
   require is_permutation(a, b)
   claim parts.common_denominator(a) == parts.common_denominator(b)
+  claim parts.marks_denominator(a) == parts.marks_denominator(b)
 
+  if parts.marks_denominator(a) is some(common) { prove parts.suits_all(b, common) }
+  if parts.marks_denominator(b) is some(common) { prove parts.suits_all(a, common) }
   if parts.common_denominator(a) is some(common) { prove parts.is_common_denominator(b, common) }
   if parts.common_denominator(b) is some(common) { prove parts.is_common_denominator(a, common) }
 }
 
-proof fn sum_ignores_spelling(a: [Part], b: [Part], preference: Points, rules: Rules) {
-  require is_same_exam(a, b)
-  claim if rate(a, preference, rules) returns rating {
-    rate(b, preference, rules) fails :denominator_too_large
-      or rate(b, preference, rules).unaugmented == rating.unaugmented
+// Whether the weights have the same values, and the scores count as the same.
+spec fn count_alike(a: [Part], b: [Part]) -> Bool {
+  a.size == b.size and every at in 0..a.size { counts_alike(a[at], b[at]) }
+}
+
+spec fn counts_alike(a: Part, b: Part) -> Bool {
+  a.score.units * b.out_of() == b.score.units * a.out_of()
+    and a.weight.numerator * b.weight.denominator == b.weight.numerator * a.weight.denominator
+}
+
+proof fn ratings_agree(a: [Part], b: [Part], preference: Points, rules: Rules) {
+  require count_alike(a, b)
+  claim if rate(a, preference, rules) returns rating and rate(b, preference, rules) returns other {
+    rating == other
   }
 
   if rate(a, preference, rules) returns rating
-      and parts.common_denominator(a) is some(common_a)
-      and parts.common_denominator(b) is some(common_b) {
-    totals_ignore_spelling(a, b, common_a, common_b)
-    if rate(b, preference, rules) returns other {
-      equal_quotients(
-        rating.unaugmented,
-        other.unaugmented,
-        parts.total_score(a, common_a),
-        common_a,
-        parts.total_score(b, common_b),
-        common_b,
-      )
-    }
+      and rate(b, preference, rules) returns other
+      and parts.sum_denominator(a) returns common_a
+      and parts.sum_denominator(b) returns common_b {
+    scores_agree(a, b, common_a, common_b)
+    equal_quotients(
+      rating.unaugmented,
+      other.unaugmented,
+      parts.total_score(a, common_a),
+      common_a,
+      parts.total_score(b, common_b),
+      common_b,
+    )
   }
+}
+
+proof fn scores_agree(a: [Part], b: [Part], common_a: Int, common_b: Int) {
+  require count_alike(a, b), parts.suits_all(a, common_a), parts.suits_all(b, common_b)
+  decreases a.size
+  claim parts.total_score(a, common_a) * common_b == parts.total_score(b, common_b) * common_a
+
+  if a.size > 0 {
+    spec last = a.size - 1
+    scores_agree(a[..last], b[..last], common_a, common_b)
+    parts_agree(a[last], b[last], common_a, common_b)
+    prove parts.total_score(a, common_a)
+      == parts.total_score(a[..last], common_a) + a[last].score.units * a[last].mark_over(common_a)
+    prove parts.total_score(b, common_b)
+      == parts.total_score(b[..last], common_b) + b[last].score.units * b[last].mark_over(common_b)
+  }
+}
+
+proof fn parts_agree(a: Part, b: Part, common_a: Int, common_b: Int) {
+  require counts_alike(a, b), common_a >= 1, common_b >= 1, a.suits(common_a), b.suits(common_b)
+  claim a.score.units * a.mark_over(common_a) * common_b
+    == b.score.units * b.mark_over(common_b) * common_a
+
+  parts.mark_is_a_percentage(a, common_a)
+  parts.mark_is_a_percentage(b, common_b)
+  spec under = a.out_of() * a.weight.denominator * b.out_of() * b.weight.denominator
+  spec over = 100 * common_a * common_b
+  prove a.score.units * a.mark_over(common_a) * common_b * under
+    == over * (a.score.units * b.out_of()) * (a.weight.numerator * b.weight.denominator)
+  prove b.score.units * b.mark_over(common_b) * common_a * under
+    == over * (b.score.units * a.out_of()) * (b.weight.numerator * a.weight.denominator)
+  cancel(
+    a.score.units * a.mark_over(common_a) * common_b,
+    b.score.units * b.mark_over(common_b) * common_a,
+    under,
+  )
+}
+
+proof fn cancel(a: Int, b: Int, factor: Int) {
+  require factor >= 1, a * factor == b * factor
+  claim a == b
 }
 
 proof fn equal_quotients(x: ExactPoints, y: ExactPoints, a: Int, b: Int, c: Int, d: Int) {
@@ -56,27 +108,20 @@ proof fn equal_quotients(x: ExactPoints, y: ExactPoints, a: Int, b: Int, c: Int,
   exact.equal_values_are_equal(x, y)
 }
 
-proof fn totals_ignore_spelling(a: [Part], b: [Part], common_a: Int, common_b: Int) {
+proof fn weights_ignore_spelling(a: [Part], b: [Part], common_a: Int, common_b: Int) {
   require is_same_exam(a, b)
   require parts.is_common_denominator(a, common_a), parts.is_common_denominator(b, common_b)
   decreases a.size
   claim parts.total_weight(a, common_a) * common_b == parts.total_weight(b, common_b) * common_a
-  claim parts.total_score(a, common_a) * common_b == parts.total_score(b, common_b) * common_a
 
   if a.size > 0 {
     spec last = a.size - 1
-    totals_ignore_spelling(a[..last], b[..last], common_a, common_b)
+    weights_ignore_spelling(a[..last], b[..last], common_a, common_b)
     share_ignores_spelling(a[last].weight, b[last].weight, common_a, common_b)
     prove parts.total_weight(a, common_a)
       == parts.total_weight(a[..last], common_a) + a[last].weight.over(common_a)
     prove parts.total_weight(b, common_b)
       == parts.total_weight(b[..last], common_b) + b[last].weight.over(common_b)
-    prove parts.total_score(a, common_a)
-      == parts.total_score(a[..last], common_a)
-        + a[last].score.units * a[last].weight.over(common_a)
-    prove parts.total_score(b, common_b)
-      == parts.total_score(b[..last], common_b)
-        + b[last].score.units * b[last].weight.over(common_b)
   }
 }
 
@@ -112,44 +157,80 @@ proof fn rounding_ignores_scale(
   claim rule.gives(rounded, dividend * scale, divisor * scale)
 }
 
-proof fn total_is_between(exam: [Part], lowest: Points, highest: Points, common: Int) {
-  require common >= 1, every part in exam { lowest <= part.score <= highest }
-  claim lowest.units * parts.total_weight(exam, common)
-    <= parts.total_score(exam, common)
-    <= highest.units * parts.total_weight(exam, common)
+proof fn rating_is_between(
+  exam: [Part],
+  lowest: Int,
+  highest: Int,
+  scale: Int,
+  preference: Points,
+  rules: Rules,
+) {
+  require every part in exam { part.counts_between(lowest, highest, scale) }
+  claim if rate(exam, preference, rules) returns rating {
+    lowest * rating.unaugmented.divisor
+      <= rating.unaugmented.dividend() * scale
+      <= highest * rating.unaugmented.divisor
+  }
+
+  if rate(exam, preference, rules) returns rating
+      and parts.common_denominator(exam) is some(whole)
+      and parts.sum_denominator(exam) returns common {
+    parts.total_is_between(exam, lowest, highest, scale, common, whole)
+    prove lowest * common <= parts.total_score(exam, common) * scale <= highest * common
+    quotient_is_between(
+      rating.unaugmented,
+      parts.total_score(exam, common),
+      common,
+      lowest,
+      highest,
+      scale,
+    )
+  }
 }
 
 proof fn quotient_is_between(
   amount: ExactPoints,
   dividend: Int,
   divisor: Int,
-  lowest: Points,
-  highest: Points,
+  lowest: Int,
+  highest: Int,
+  scale: Int,
 ) {
   require divisor >= 1, amount.is_quotient(dividend, divisor)
-  require lowest.units * divisor <= dividend <= highest.units * divisor
-  claim lowest.units * amount.divisor <= amount.dividend() <= highest.units * amount.divisor
+  require lowest * divisor <= dividend * scale <= highest * divisor
+  claim lowest * amount.divisor <= amount.dividend() * scale <= highest * amount.divisor
 }
 
 proof fn total_keeps_order(a: [Part], b: [Part], common: Int) {
   require common >= 1, is_no_better(a, b)
-  claim parts.total_weight(a, common) == parts.total_weight(b, common)
   claim parts.total_score(a, common) <= parts.total_score(b, common)
 }
 
-proof fn sum_keeps_order(a: [Part], b: [Part]) {
+proof fn sum_keeps_order(a: [Part], b: [Part], points_a: Points, points_b: Points, rules: Rules) {
   require is_no_better(a, b)
-  claim if parts.sum_denominator(a) returns common {
-    parts.sum_denominator(b) == common
-      and parts.total_score(a, common) <= parts.total_score(b, common)
+  claim if rate(a, points_a, rules) returns low and rate(b, points_b, rules) returns high {
+    low.unaugmented.dividend() * high.unaugmented.divisor
+      <= high.unaugmented.dividend() * low.unaugmented.divisor
   }
 
-  if parts.common_denominator(a) is some(common) {
-    prove parts.is_common_denominator(b, common)
+  parts.denominator_ignores_scores(a, b)
+  if rate(a, points_a, rules) returns low
+      and rate(b, points_b, rules) returns high
+      and parts.sum_denominator(a) returns common {
     total_keeps_order(a, b, common)
+    quotients_keep_order(
+      low.unaugmented,
+      high.unaugmented,
+      parts.total_score(a, common),
+      parts.total_score(b, common),
+      common,
+    )
   }
+}
 
-  if parts.common_denominator(b) is some(common) { prove parts.is_common_denominator(a, common) }
+proof fn quotients_keep_order(x: ExactPoints, y: ExactPoints, a: Int, b: Int, divisor: Int) {
+  require divisor >= 1, x.is_quotient(a, divisor), y.is_quotient(b, divisor), a <= b
+  claim x.dividend() * y.divisor <= y.dividend() * x.divisor
 }
 
 proof fn totals_keep_order(lower: Rating, higher: Rating, preference: Points, rules: Rules) {

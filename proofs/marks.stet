@@ -1,0 +1,192 @@
+// Why a mark's worth can be reduced, a sum of percentages stays among them, and the scores don't
+// decide its denominator.
+
+part of parts
+
+// Whether `common` times the fraction is whole just when it's a multiple of the denominator with
+// `factor` taken out, and then has the same value either way.
+spec fn is_whole_when_reduced(numerator: Int, denominator: Int, factor: Int, common: Int) -> Bool {
+  factor >= 1
+    and denominator >= 1
+    and denominator / factor >= 1
+    and (numerator * common % denominator == 0) == (common % (denominator / factor) == 0)
+    and if numerator * common % denominator == 0 {
+      numerator * common / denominator == numerator / factor * (common / (denominator / factor))
+    }
+}
+
+proof fn reducing_keeps_multiples(numerator: Int, denominator: Int, common: Int) {
+  require numerator >= 0, denominator >= 1, common >= 1
+  claim is_whole_when_reduced(
+    numerator,
+    denominator,
+    euclid.bezout(denominator, numerator).0,
+    common,
+  )
+
+  spec (factor, x, y) = euclid.bezout(denominator, numerator)
+  spec top = numerator / factor
+  spec bottom = denominator / factor
+  prove numerator == top * factor and denominator == bottom * factor
+  prove bottom >= 1 and top >= 0
+  prove x * bottom + y * top == 1
+  if numerator * common % denominator == 0 {
+    spec whole = numerator * common / denominator
+    prove numerator * common == whole * denominator
+    prove top * common == whole * bottom
+    prove common == (x * common + y * whole) * bottom
+    division_is_unique(common, bottom, x * common + y * whole, 0)
+  }
+
+  if common % bottom == 0 {
+    prove numerator * common == top * (common / bottom) * denominator
+    division_is_unique(numerator * common, denominator, top * (common / bottom), 0)
+  }
+}
+
+// A mark is worth the weight times 100 over the total.
+pub proof fn mark_is_a_percentage(part: Part, common: Int) {
+  require common >= 1, part.suits(common)
+  claim part.mark_over(common) >= 0
+  claim part.mark_over(common) * part.out_of() * part.weight.denominator
+    == 100 * part.weight.numerator * common
+}
+
+proof fn mark_is_a_share(part: Part, common: Int, whole: Int) {
+  require common >= 1, part.suits(common), whole >= 1, whole % part.weight.denominator == 0
+  claim part.mark_over(common) * part.out_of() * whole == 100 * part.weight.over(whole) * common
+
+  mark_is_a_percentage(part, common)
+  prove whole == whole / part.weight.denominator * part.weight.denominator
+}
+
+// Whether the score counts as at least `lowest / scale` millionths, and at most `highest / scale`.
+pub spec fn Part.counts_between(self, lowest: Int, highest: Int, scale: Int) -> Bool {
+  lowest * @out_of() <= 100 * @score.units * scale <= highest * @out_of()
+}
+
+proof fn part_is_between(
+  part: Part,
+  lowest: Int,
+  highest: Int,
+  scale: Int,
+  common: Int,
+  whole: Int,
+) {
+  require common >= 1, part.suits(common), whole >= 1, whole % part.weight.denominator == 0
+  require part.counts_between(lowest, highest, scale)
+  claim lowest * part.weight.over(whole) * common
+    <= part.score.units * part.mark_over(common) * scale * whole
+    <= highest * part.weight.over(whole) * common
+
+  spec share = part.weight.over(whole) * common
+  spec added = part.score.units * part.mark_over(common) * scale * whole
+  mark_is_a_share(part, common, whole)
+  prove share >= 0
+  prove added * part.out_of() == 100 * part.score.units * scale * share
+  mul_monotonic(lowest * part.out_of(), 100 * part.score.units * scale, share)
+  mul_monotonic(100 * part.score.units * scale, highest * part.out_of(), share)
+  prove lowest * share * part.out_of() <= added * part.out_of() <= highest * share * part.out_of()
+}
+
+pub proof fn total_is_between(
+  parts: [Part],
+  lowest: Int,
+  highest: Int,
+  scale: Int,
+  common: Int,
+  whole: Int,
+) {
+  require suits_all(parts, common), is_common_denominator(parts, whole)
+  require every part in parts { part.counts_between(lowest, highest, scale) }
+  decreases parts.size
+  claim lowest * total_weight(parts, whole) * common
+    <= total_score(parts, common) * scale * whole
+    <= highest * total_weight(parts, whole) * common
+
+  if parts.size > 0 {
+    spec last = parts.size - 1
+    total_is_between(parts[..last], lowest, highest, scale, common, whole)
+    part_is_between(parts[last], lowest, highest, scale, common, whole)
+    prove total_weight(parts, whole)
+      == total_weight(parts[..last], whole) + parts[last].weight.over(whole)
+    prove total_score(parts, common)
+      == total_score(parts[..last], common)
+        + parts[last].score.units * parts[last].mark_over(common)
+  }
+}
+
+proof fn first_weights_are_no_more(parts: [Part], count: Int, whole: Int) {
+  require 0 <= count <= parts.size, whole >= 1
+  decreases parts.size
+  claim total_weight(parts[..count], whole) <= total_weight(parts, whole)
+
+  if count < parts.size {
+    first_weights_are_no_more(parts[..parts.size - 1], count, whole)
+  }
+}
+
+proof fn sum_fits(parts: [Part], at: Int, common: Int, ceiling: Points) {
+  require sum_denominator(parts) returns denominator and denominator == common
+  require 0 <= at < parts.size
+  require every part in parts[..at + 1] { not part.is_above_maximum(ceiling) }
+  claim total_score(parts[..at], common) >= 0
+  claim total_score(parts[..at], common) + parts[at].score.units * parts[at].mark_over(common)
+    <= Int.max_value() * common
+
+  if common_denominator(parts) is some(whole) {
+    spec done = parts[..at + 1]
+    prove every part in done { part.counts_between(0, Int.max_value(), 1) }
+    total_is_between(parts[..at], 0, Int.max_value(), 1, common, whole)
+    total_is_between(done, 0, Int.max_value(), 1, common, whole)
+    first_weights_are_no_more(parts, at + 1, whole)
+    prove total_score(done, common)
+      == total_score(parts[..at], common) + parts[at].score.units * parts[at].mark_over(common)
+    prove total_score(done, common) <= Int.max_value() * common
+  }
+}
+
+// Whether the parts have the same weights and totals.
+pub spec fn are_set_alike(a: [Part], b: [Part]) -> Bool {
+  a.size == b.size and every at in 0..a.size {
+    a[at].weight == b[at].weight and a[at].marked == b[at].marked
+  }
+}
+
+pub proof fn denominator_ignores_scores(a: [Part], b: [Part]) {
+  require are_set_alike(a, b)
+  claim if sum_denominator(a) returns common { sum_denominator(b) == common }
+
+  weights_agree(a, b)
+  marks_agree(a, b)
+  prove (every part in a { part.marked is :in_points })
+    == every part in b { part.marked is :in_points }
+}
+
+proof fn marks_agree(a: [Part], b: [Part]) {
+  require are_set_alike(a, b)
+  claim marks_denominator(a) == marks_denominator(b)
+
+  if marks_denominator(a) is some(common) { prove suits_all(b, common) }
+  if marks_denominator(b) is some(common) { prove suits_all(a, common) }
+}
+
+proof fn weights_agree(a: [Part], b: [Part]) {
+  require a.size == b.size, every at in 0..a.size { a[at].weight == b[at].weight }
+  claim common_denominator(a) == common_denominator(b)
+  claim if common_denominator(a) is some(common) {
+    total_weight(a, common) == total_weight(b, common)
+  }
+
+  if common_denominator(a) is some(common) {
+    prove is_common_denominator(b, common)
+    total_weights_agree(a, b, common)
+  }
+
+  if common_denominator(b) is some(common) { prove is_common_denominator(a, common) }
+}
+
+proof fn total_weights_agree(a: [Part], b: [Part], common: Int) {
+  require common >= 1, a.size == b.size, every at in 0..a.size { a[at].weight == b[at].weight }
+  claim total_weight(a, common) == total_weight(b, common)
+}

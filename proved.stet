@@ -9,7 +9,7 @@ import ./eligible { Candidate, EligibleList, Entry, ExamPart, TieBreak, make_lis
 import ./exact
 import ./parts
 import ./ranking
-import ./ratings { ExactPoints, Part, Points, Rating, Rounding, Rules, Weight, rate }
+import ./ratings { ExactPoints, Part, Points, Rating, Rounding, Rules, Total, Weight, rate }
 import ./roster { Rated }
 
 // A valid exam is never turned away. Every other claim covers just the values that the types allow,
@@ -51,6 +51,59 @@ pub proof fn a_valid_exam_is_rated(
   claim rate(exam, Points.units(preference), rules) returns _
 
   prove parts.is_common_denominator(exam, whole)
+}
+
+// The same goes for parts that state totals, at least while those and the weights' denominator have
+// a product that fits in an Int, as any three totals do with thirds.
+pub proof fn a_valid_exam_with_totals_is_rated(
+  scores: [Int; 3],
+  totals: [Int; 3],
+  shares: [Int; 3],
+  preference: Points,
+  rules: Rules,
+) {
+  spec whole = shares[0] + shares[1] + shares[2]
+
+  require every at in 0..3 {
+    1 <= totals[at] <= 1_000_000 and 0 <= scores[at] <= totals[at] * 1_000_000 and shares[at] >= 0
+  }
+
+  require 1 <= whole <= Int.max_value(),
+    whole * totals[0] * totals[1] * totals[2] <= Int.max_value()
+  require rules.ceiling.units % rules.rounding.step() == 0
+  require rules.passing_mark <= rules.ceiling, rules.ceiling >= 100
+
+  spec exam = [
+    Part {
+      score: Points.units(scores[0]),
+      weight: Weight(shares[0], whole),
+      marked: :out_of(totals[0]),
+    },
+    Part {
+      score: Points.units(scores[1]),
+      weight: Weight(shares[1], whole),
+      marked: :out_of(totals[1]),
+    },
+    Part {
+      score: Points.units(scores[2]),
+      weight: Weight(shares[2], whole),
+      marked: :out_of(totals[2]),
+    },
+  ]
+
+  claim rate(exam, preference, rules) returns _
+
+  spec product = whole * totals[0] * totals[1] * totals[2]
+  prove parts.is_common_denominator(exam, whole)
+  a_multiple_suits(exam[0], totals[1] * totals[2], product)
+  a_multiple_suits(exam[1], totals[0] * totals[2], product)
+  a_multiple_suits(exam[2], totals[0] * totals[1], product)
+  prove parts.suits_all(exam, product)
+}
+
+// A total that's out of range is turned away, and any other is kept as it is.
+pub proof fn just_valid_totals_are_taken(number: Int) {
+  claim if 1 <= number <= 1_000_000 { Total.of(number) == number } else { Total.of(number) is none }
 }
 
 // Bad input is refused, and never crashes its reader or printer. A function's own claims cover just
@@ -152,6 +205,57 @@ pub spec fn is_same_exam(a: [Part], b: [Part]) -> Bool {
       and a[at].marked == b[at].marked
       and a[at].weight.numerator * b[at].weight.denominator
         == b[at].weight.numerator * a[at].weight.denominator
+  }
+}
+
+// Only my share of the total counts, so 30 out of 40 is rated as 60 out of 80 is, and as 75 is in a
+// part that states no total.
+pub proof fn only_the_share_counts(a: [Part], b: [Part], preference: Points, rules: Rules) {
+  require a.size == b.size,
+    every at in 0..a.size {
+      a[at].weight == b[at].weight
+        and a[at].score.units * b[at].out_of() == b[at].score.units * a[at].out_of()
+    }
+
+  claim if rate(a, preference, rules) returns rating and rate(b, preference, rules) returns other {
+    rating == other
+  }
+
+  ratings_agree(a, b, preference, rules)
+}
+
+// An exam that states no total is rated and refused by just the rules that there were before
+// totals.
+pub proof fn no_total_changes_nothing(exam: [Part], preference: Points, rules: Rules) {
+  require every part in exam { part.marked is :in_points }
+  claim if rules.ceiling.units % rules.rounding.step() != 0 {
+    rate(exam, preference, rules) fails :ceiling_needs_rounding
+  } else if parts.common_denominator(exam) is some(common) {
+    if parts.total_weight(exam, common) < common {
+      rate(exam, preference, rules) fails :weights_below_one
+    } else if parts.total_weight(exam, common) > common {
+      rate(exam, preference, rules) fails :weights_above_one
+    } else if rules.passing_mark > rules.ceiling {
+      rate(exam, preference, rules) fails :mark_above_ceiling
+    } else if any part in exam { part.score > (part.maximum else rules.ceiling) } {
+      rate(exam, preference, rules) fails :score_above_maximum
+    } else {
+      rate(exam, preference, rules) returns rating
+        and rating.unaugmented.is_quotient(
+          exam.sum(part => part.score.units * part.weight.over(common)),
+          common,
+        )
+    }
+  } else {
+    rate(exam, preference, rules) fails :denominator_too_large
+  }
+
+  if parts.common_denominator(exam) is some(common) {
+    sum_same(
+      exam,
+      part => part.score.units * part.mark_over(common),
+      part => part.score.units * part.weight.over(common),
+    )
   }
 }
 

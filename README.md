@@ -27,14 +27,15 @@ demo/main.stet rates seven candidates, some of them at the mark and the ceiling,
 | Type | What it holds |
 |-|-|
 | `Points` | A score, a mark or a final rating, with six decimal places, from 0 to about 9 trillion. Read one from input with `ratings.read_points("87.25")`, which returns none if it can't do so exactly. |
-| `Part` | A `score`, a `weight` and an optional `maximum`, which is the highest score that's accepted. A part that states none has the ceiling as its maximum. |
+| `Part` | A `score`, a `weight` and an optional `maximum`, which is the highest score that's accepted. It may also state a total, as in `marked: :out_of(80)`. A part that states neither has the ceiling as its maximum. |
+| `Total` | What a part is marked out of, a whole number from 1 to 1,000,000. `:out_of(n)` panics if it's out of range, so for input use `Total.of(n)`, which returns none instead. |
 | `Weight` | A fraction from 0 to 1. Write 30% as `Weight(30, 100)`. That call panics if the fraction is out of range, so for input use `Weight.of`, which returns none instead. |
 | `Rounding` | 0 to 6 `places`, and a `mode`: `:half_up`, `:half_down`, `:half_even`, `:up` (or `:ceiling`) or `:down` (or `:floor`). |
 | `ExactPoints` | The unaugmented rating, or the points applied, which are never rounded. It's `truncated`, plus `remainder / divisor` of a millionth. It prints with `...` if it goes on past six places. |
 
 **Go by `passed`, and not by the final rating.** The mark is compared with the exact rating, so 69.996 fails a mark of 70 although it rounds to 70.00. `points_applied` counts only the points that fit under the ceiling, before any rounding.
 
-**State a part's `maximum` if it isn't the ceiling.** It may be lower, as when parts are marked out of 100 and preference points can lift a rating to 110, or higher, for extra credit. It's only a limit, and doesn't scale the score: 18 with a maximum of 20 counts as 18. So scores have to be on the same scale as the passing mark. A slip that stays within the maximum, such as 6.5 for 65, isn't noticed.
+**State a part's `maximum` if it isn't the ceiling.** It may be lower, as when parts are marked out of 100 and preference points can lift a rating to 110, or higher, for extra credit. It's only a limit, and doesn't scale the score: 18 with a maximum of 20 counts as 18. To have it count as 90, state a total instead. A slip that stays within the maximum, such as 6.5 for 65, isn't noticed.
 
 `rate` fails with a `Problem` in these cases. If several apply, it gives the first.
 
@@ -43,8 +44,33 @@ demo/main.stet rates seven candidates, some of them at the mark and the ceiling,
 | `:ceiling_needs_rounding` | The ceiling has more places than the rule keeps, as 99.95 does with one place. |
 | `:denominator_too_large` | The weights' denominators, as written, have no common multiple below 2^63, so the sum might not fit in 128 bits. |
 | `:weights_below_one`, `:weights_above_one` | The weights don't add up to exactly 1, or there are no parts. |
+| `:totals_too_varied` | Some part states a total, and what the parts' marks are worth has no common denominator below 2^63, so a rating might not fit in an `ExactPoints`. See below. |
 | `:mark_above_ceiling` | The passing mark is above the ceiling, as with 700 typed for 70.0. |
-| `:score_above_maximum` | A score is above its part's maximum, as with 650 typed for 65.0, even if that part's weight is 0. |
+| `:ceiling_below_full_marks` | Some part states a total, and the ceiling is below 100. |
+| `:score_above_maximum` | A score is above its part's maximum or total, as with 650 typed for 65.0, even if that part's weight is 0. |
+
+## Parts that are marked out of their own totals
+```stet
+import exams/ratings { Part, Rounding, Rules, Weight }
+
+fn main() {
+  rules = Rules { passing_mark: 70, ceiling: 100, rounding: Rounding { places: 2, mode: :half_up } }
+  parts = [
+    Part { score: 60, weight: Weight(2, 3), marked: :out_of(80) },  // This counts as 75.
+    Part { score: 21, weight: Weight(1, 3), marked: :out_of(25) },  // This counts as 84.
+  ]
+
+  rating = ratings.rate(parts, 5, rules)
+  Console.print("{rating.unaugmented}")  // 78
+  Console.print(rules.rounding.format(rating.augmented))  // 83.00
+}
+```
+
+Give the scores just as they were marked. Each counts as its exact percentage of the total, so full marks count as 100, whatever the ceiling is. **In a part that states no total, a score counts as it is,** and has to be on the same scale as the passing mark. An exam may have both kinds, and an `ExamPart` for a list states a total in the same way.
+
+The total is the part's maximum, in place of the ceiling. If the part states a `maximum` too, that's in its own marks, and the lower of the two applies.
+
+A mark is worth its part's weight times 100 over the total, in lowest terms, or the weight as it's written if there's no total. It takes large totals with nothing in common, or many different ones, for these fractions to be refused as `:totals_too_varied`. Three parts at a third each never are, whatever their totals, but four equal parts out of 999,983, 999,979, 999,961 and 999,959 are. The scores make no difference to this.
 
 ## Lists and certificates
 ```stet
@@ -92,7 +118,7 @@ Within a rank, among those who failed and in a refusal, candidates are in order 
 
 | ListProblem | Why |
 |-|-|
-| `:exam(problem)` | `rate` would refuse the ceiling, the denominators, the weights or the mark. This applies even with no candidates. |
+| `:exam(problem)` | `rate` would refuse the ceiling, the denominators, the weights, the totals or the mark. This applies even with no candidates. |
 | `:no_such_part` | A tie-break picks a part that the exam doesn't have. |
 | `:candidates_at_fault(faults)` | Each `Fault` has an `id` and the first `reason` that applies to it: `:repeated_id`, `:wrong_number_of_scores` or `:score_above_maximum`. Every identifier that's at fault is named once. |
 
@@ -105,20 +131,23 @@ Within a rank, among those who failed and in a refusal, candidates are in order 
 For all inputs, assuming the claims of Stet's standard library, and that time and memory don't run out:
 
 **The rating**
-- The unaugmented rating is exactly the sum of each score times its weight.
+- The unaugmented rating is exactly the sum of each score times its weight, where a score in a part that states a total counts as its percentage of that total.
 - A candidate passes exactly when that rating meets the mark. They then get all of their preference points that fit under the ceiling, and otherwise none.
 - The final rating is the exact total, held to the ceiling and rounded once by the stated rule. It's never above the ceiling.
 - `rate` fails in just the cases above, in that order, and never panics.
-- No rating is ever given from a score above its part's maximum, or against a mark above the ceiling.
-- The unaugmented rating is above the ceiling only if some part's maximum is. Whoever reaches the ceiling without preference points passes.
+- No rating is ever given from a score above its part's maximum or total, or against a mark above the ceiling.
+- The unaugmented rating is above the ceiling only if some part with no total has a maximum that is. Whoever reaches the ceiling without preference points passes.
+- An exam that states no total is rated from its scores as they are, and is never refused for a reason that's about totals.
+- Three parts that state totals are never refused as too varied if their weights are written over one denominator, and that times the three totals is below 2^63, as it always is with thirds.
 
 **Fairness**
 - Listing the parts in another order gives the same rating, or the same refusal.
-- Writing a weight another way, as 30/100 for 3/10, gives the same rating, unless the new denominators are refused as too large.
+- Writing a weight another way, as 30/100 for 3/10, gives the same rating, unless the new denominators are refused as too large, or as too varied with the totals.
+- Only the share of a total counts: 30 out of 40 never gives a different rating from 60 out of 80, or from 75 in a part with no total. One may be refused where the other isn't, in the cases above.
 - Stating, changing or dropping a maximum never changes a rating, so long as each score is still within its own.
 - Preference points never change who passes, and having more never lowers a final rating.
 - Raising scores up to their maximums, with all else the same, never costs a pass or lowers a final rating.
-- The unaugmented rating is between the lowest score and the highest. Whoever meets the mark in every part passes, and whoever misses it in every part fails.
+- The unaugmented rating is between the lowest and the highest that the scores count as. Whoever meets the mark in every part passes, and whoever misses it in every part fails.
 - A candidate who passes never ends up below the mark, if the mark needs no rounding.
 
 **Lists and certificates**
@@ -132,7 +161,7 @@ For all inputs, assuming the claims of Stet's standard library, and that time an
 - Within a rank, among those who failed and in a refusal, identifiers are in the order of Stet's `<`. That this is the order of character codes is only tested.
 
 **What goes in and comes out**
-- `Weight.of` accepts exactly the fractions from 0 to 1 that have a positive denominator, and keeps each as it's written.
+- `Weight.of` accepts exactly the fractions from 0 to 1 that have a positive denominator, and keeps each as it's written. `Total.of` accepts exactly the whole numbers from 1 to 1,000,000.
 - `read_points` gives the answer of Stet's own `decimal.read` for the whole text, or none if that's negative. Any `Points` that's written with its six places reads back. The proof stops at that reader: how other spellings are read, and that "87,5" or a nonzero seventh place is refused, are only tested.
 - `Rounding.format` prints exactly the number that it's given, and prints a final rating with just its rule's places.
 - `Weight.of`, `read_points` and `Rounding.format` never panic, whatever they're given.
@@ -142,11 +171,11 @@ For all inputs, assuming the claims of Stet's standard library, and that time an
 - `read_points` is compared with a separate reader, on short texts, on long numbers, and on numbers with a stray character.
 - A printed rating reads back the same, at any number of places.
 - The words of each `Problem` are tested against the mistake that causes it.
-- `rate` is compared with a model in fractions of any size, and is run on an exam of ten million parts, with and without a slip in the last. Its speed isn't proved.
-- Lists, certificates and their refusals are compared with a model that ranks by counting, and the words of each refusal are tested.
+- `rate` is compared with a model in fractions of any size, and is run on an exam of ten million parts, with and without totals, and with and without a slip in the last. Its speed isn't proved.
+- Lists, certificates and their refusals are compared with a model that ranks by counting, and the words of each refusal are tested. A list from scores out of totals is compared with the list from their percentages.
 - Lists of 100,000 are made and certified from, with all tied and with none, and have to take under 10 seconds. Each takes about a tenth of a second.
 - Each example above is run from a separate project, and the demo's output is tested.
 
-The range of a `Weight`, a `Points` or a `places` that your own code builds is checked at run time, and one that's out of range panics.
+The range of a `Weight`, a `Total`, a `Points` or a `places` that your own code builds is checked at run time, and one that's out of range panics.
 
 To check all of this, run `stet prove --thorough` and then `stet test --thorough --scripts`.

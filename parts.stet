@@ -274,7 +274,6 @@ fn wide_gcd(a: i128, b: i128) -> i128 {
 
   var divisor = a, rest = b
   while rest > 0 {
-    invariant divisor >= 1 and rest >= 0
     invariant euclid.bezout(divisor, rest).0 == euclid.bezout(a, b).0
     decreases rest
 

@@ -93,6 +93,7 @@ pub proof fn a_valid_exam_with_totals_is_rated(
 
   claim rate(exam, preference, rules) returns _
 
+  // The product is a multiple of each part's total times its weight's denominator.
   spec product = whole * totals[0] * totals[1] * totals[2]
   prove parts.is_common_denominator(exam, whole)
   a_multiple_suits(exam[0], totals[1] * totals[2], product)

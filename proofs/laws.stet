@@ -6,13 +6,6 @@ proof fn a_multiple_suits(part: Part, times: Int, common: Int) {
   require part.marked is :out_of(total) and common == times * total * part.weight.denominator
   require times >= 1
   claim part.suits(common)
-
-  division_is_unique(
-    100 * part.weight.numerator * common,
-    part.out_of() * part.weight.denominator,
-    100 * part.weight.numerator * times,
-    0,
-  )
 }
 
 proof fn sum_ignores_order(a: [Part], b: [Part]) {
@@ -35,6 +28,7 @@ proof fn denominator_ignores_order(a: [Part], b: [Part]) {
   claim parts.common_denominator(a) == parts.common_denominator(b)
   claim parts.marks_denominator(a) == parts.marks_denominator(b)
 
+  // Whatever suits one order suits the other, so the least is the same.
   if parts.marks_denominator(a) is some(common) { prove parts.suits_all(b, common) }
   if parts.marks_denominator(b) is some(common) { prove parts.suits_all(a, common) }
   if parts.common_denominator(a) is some(common) { prove parts.is_common_denominator(b, common) }

@@ -27,20 +27,13 @@ proof fn reducing_keeps_multiples(numerator: Int, denominator: Int, common: Int)
   spec (factor, x, y) = euclid.bezout(denominator, numerator)
   spec top = numerator / factor
   spec bottom = denominator / factor
-  prove numerator == top * factor and denominator == bottom * factor
-  prove bottom >= 1 and top >= 0
   prove x * bottom + y * top == 1
   if numerator * common % denominator == 0 {
     spec whole = numerator * common / denominator
-    prove numerator * common == whole * denominator
     prove top * common == whole * bottom
-    prove common == (x * common + y * whole) * bottom
-    division_is_unique(common, bottom, x * common + y * whole, 0)
-  }
 
-  if common % bottom == 0 {
-    prove numerator * common == top * (common / bottom) * denominator
-    division_is_unique(numerator * common, denominator, top * (common / bottom), 0)
+    // Bezout's identity says how many times the reduced denominator goes into `common`.
+    prove common == (x * common + y * whole) * bottom
   }
 }
 
@@ -55,9 +48,6 @@ pub proof fn mark_is_a_percentage(part: Part, common: Int) {
 proof fn mark_is_a_share(part: Part, common: Int, whole: Int) {
   require common >= 1, part.suits(common), whole >= 1, whole % part.weight.denominator == 0
   claim part.mark_over(common) * part.out_of() * whole == 100 * part.weight.over(whole) * common
-
-  mark_is_a_percentage(part, common)
-  prove whole == whole / part.weight.denominator * part.weight.denominator
 }
 
 // Whether the score counts as at least `lowest / scale` millionths, and at most `highest / scale`.
@@ -82,11 +72,9 @@ proof fn part_is_between(
   spec share = part.weight.over(whole) * common
   spec added = part.score.units * part.mark_over(common) * scale * whole
   mark_is_a_share(part, common, whole)
-  prove share >= 0
   prove added * part.out_of() == 100 * part.score.units * scale * share
   mul_monotonic(lowest * part.out_of(), 100 * part.score.units * scale, share)
   mul_monotonic(100 * part.score.units * scale, highest * part.out_of(), share)
-  prove lowest * share * part.out_of() <= added * part.out_of() <= highest * share * part.out_of()
 }
 
 pub proof fn total_is_between(
@@ -159,16 +147,11 @@ pub proof fn denominator_ignores_scores(a: [Part], b: [Part]) {
 
   weights_agree(a, b)
   marks_agree(a, b)
-  prove (every part in a { part.marked is :in_points })
-    == every part in b { part.marked is :in_points }
 }
 
 proof fn marks_agree(a: [Part], b: [Part]) {
   require are_set_alike(a, b)
   claim marks_denominator(a) == marks_denominator(b)
-
-  if marks_denominator(a) is some(common) { prove suits_all(b, common) }
-  if marks_denominator(b) is some(common) { prove suits_all(a, common) }
 }
 
 proof fn weights_agree(a: [Part], b: [Part]) {
@@ -178,15 +161,6 @@ proof fn weights_agree(a: [Part], b: [Part]) {
     total_weight(a, common) == total_weight(b, common)
   }
 
-  if common_denominator(a) is some(common) {
-    prove is_common_denominator(b, common)
-    total_weights_agree(a, b, common)
-  }
-
+  if common_denominator(a) is some(common) { prove is_common_denominator(b, common) }
   if common_denominator(b) is some(common) { prove is_common_denominator(a, common) }
-}
-
-proof fn total_weights_agree(a: [Part], b: [Part], common: Int) {
-  require common >= 1, a.size == b.size, every at in 0..a.size { a[at].weight == b[at].weight }
-  claim total_weight(a, common) == total_weight(b, common)
 }

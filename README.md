@@ -70,7 +70,7 @@ Give the scores just as they were marked. Each counts as its exact percentage of
 
 The total is the part's maximum, in place of the ceiling. If the part states a `maximum` too, that's in its own marks, and the lower of the two applies.
 
-A mark is worth its part's weight times 100 over the total, in lowest terms, or the weight as it's written if there's no total. It takes large totals with nothing in common, or many different ones, for these fractions to be refused as `:totals_too_varied`. Three parts at a third each never are, whatever their totals, but four equal parts out of 999,983, 999,979, 999,961 and 999,959 are. The scores make no difference to this.
+A mark is worth its part's weight times 100 over the total, in lowest terms, or the weight as it's written if there's no total. It takes large totals with nothing in common, many different ones or a huge weight denominator for these fractions to be refused as `:totals_too_varied`. Three parts at a third each never are, whatever their totals, but four equal parts out of 999,983, 999,979, 999,961 and 999,959 are. The scores make no difference to this.
 
 ## Lists and certificates
 ```stet

@@ -133,22 +133,23 @@ For all inputs, assuming the claims of Stet's standard library, and that time an
 **The rating**
 - The unaugmented rating is exactly the sum of each score times its weight, where a score in a part that states a total counts as its percentage of that total.
 - A candidate passes exactly when that rating meets the mark. They then get all of their preference points that fit under the ceiling, and otherwise none.
-- The final rating is the exact total, held to the ceiling and rounded once by the stated rule. It's never above the ceiling.
+- The final rating is the unaugmented rating plus those points, held to the ceiling and rounded once by the stated rule. It's never above the ceiling.
 - `rate` fails in just the cases above, in that order, and never panics.
 - No rating is ever given from a score above its part's maximum or total, or against a mark above the ceiling.
-- The unaugmented rating is above the ceiling only if some part with no total has a maximum that is. Whoever reaches the ceiling without preference points passes.
+- The unaugmented rating can be above the ceiling only through extra credit, in a part that has no total and a maximum above the ceiling.
+- A candidate passes if their unaugmented rating reaches the ceiling. A final rating that's only rounded up to the ceiling isn't enough.
 - An exam that states no total is rated from its scores as they are, and is never refused for a reason that's about totals.
-- Three parts that state totals are never refused as too varied if their weights are written over one denominator, and that times the three totals is below 2^63, as it always is with thirds.
+- An exam of three parts, each with a total and a weight of 1/3, is never refused as `:totals_too_varied`. Nor is one with three other weights over a single denominator, if multiplying that denominator and the three totals gives less than 2^63.
 
 **Fairness**
 - Listing the parts in another order gives the same rating, or the same refusal.
-- Writing a weight another way, as 30/100 for 3/10, gives the same rating, unless the new denominators are refused as too large, or as too varied with the totals.
-- Only the share of a total counts: 30 out of 40 never gives a different rating from 60 out of 80, or from 75 in a part with no total. One may be refused where the other isn't, in the cases above.
+- Writing a weight another way, as 30/100 for 3/10, gives the same rating, unless the exam is then refused as `:denominator_too_large` or `:totals_too_varied`.
+- Only the share of a total counts: 30 out of 40 never gives a different rating from 60 out of 80, or from 75 in a part with no total. But one exam may be refused where the other isn't, for a reason in the table of problems.
 - Stating, changing or dropping a maximum never changes a rating, so long as each score is still within its own.
 - Preference points never change who passes, and having more never lowers a final rating.
 - Raising scores up to their maximums, with all else the same, never costs a pass or lowers a final rating.
-- The unaugmented rating is between the lowest and the highest that the scores count as. Whoever meets the mark in every part passes, and whoever misses it in every part fails.
-- A candidate who passes never ends up below the mark, if the mark needs no rounding.
+- The unaugmented rating is between the lowest score and the highest, taking each as a percentage if its part has a total. Whoever meets the mark in every part passes, and whoever misses it in every part fails.
+- A candidate who passes never has a final rating below the mark, unless the mark has more places than the rounding keeps.
 
 **Lists and certificates**
 - Every candidate is given once, on the list if they passed and among those who failed if they didn't, with just the rating that they'd get alone.

@@ -1,6 +1,6 @@
 #!/bin/sh
-# Runs each of README.md's examples from a separate project, as a user would, and checks that each
-# line prints what its comment says.
+# Proves and releases each of README.md's examples from a separate project, as a user would, and
+# checks that each line of the released program prints what its comment says.
 set -eu
 
 package=$PWD
@@ -23,6 +23,8 @@ for example in "$work"/example-*; do
   sed -n 's|^ *Console\.print(.*)  // ||p' src/main.stet >"$work/expected"
   test -s "$work/expected"
 
-  stet run src/main.stet >"$work/printed"
+  stet prove
+  stet release
+  out/main >"$work/printed"
   diff "$work/expected" "$work/printed"
 done

@@ -175,7 +175,7 @@ For all inputs, assuming the claims of Stet's standard library, and that time an
 - `rate` is compared with a model in fractions of any size, and is run on an exam of ten million parts, with and without totals, and with and without a slip in the last. Its speed isn't proved.
 - Lists, certificates and their refusals are compared with a model that ranks by counting, and the words of each refusal are tested. A list from scores out of totals is compared with the list from their percentages.
 - Lists of 100,000 are made and certified from, with all tied and with none, and have to take under 10 seconds. Each takes about a tenth of a second.
-- Each example above is run from a separate project, and the demo's output is tested.
+- Each example above is released and run from a separate project, and so is a program that relies on the claims of each public function. The demo's output is tested.
 
 The range of a `Weight`, a `Total`, a `Points` or a `places` that your own code builds is checked at run time, and one that's out of range panics.
 

@@ -141,8 +141,10 @@ pub spec fn are_set_alike(a: [Part], b: [Part]) -> Bool {
   }
 }
 
+// A proof's lists have no limit and code's do, so a lemma that gives one to code has to require its
+// size. This package's own proof passes without that, but a caller's doesn't.
 pub proof fn denominator_ignores_scores(a: [Part], b: [Part]) {
-  require are_set_alike(a, b)
+  require a.size <= Size.max_items(), are_set_alike(a, b)
   claim if sum_denominator(a) returns common { sum_denominator(b) == common }
 
   weights_agree(a, b)
@@ -150,11 +152,12 @@ pub proof fn denominator_ignores_scores(a: [Part], b: [Part]) {
 }
 
 proof fn marks_agree(a: [Part], b: [Part]) {
-  require are_set_alike(a, b)
+  require a.size <= Size.max_items(), are_set_alike(a, b)
   claim marks_denominator(a) == marks_denominator(b)
 }
 
 proof fn weights_agree(a: [Part], b: [Part]) {
+  require a.size <= Size.max_items()
   require a.size == b.size, every at in 0..a.size { a[at].weight == b[at].weight }
   claim common_denominator(a) == common_denominator(b)
   claim if common_denominator(a) is some(common) {

@@ -8,6 +8,7 @@ proof fn scores_decide_no_other_refusal(
   preference: Points,
   rules: Rules,
 ) {
+  require blank.size <= Size.max_items()
   require parts.are_set_alike(blank, scored), ratings.are_within_maximums(scored, rules.ceiling)
   claim if ratings.rate(blank, 0, rules) returns _ {
     ratings.rate(scored, preference, rules) returns _

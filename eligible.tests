@@ -131,6 +131,25 @@ test "a list's refusal says what was wrong" {
   ]
 }
 
+test "too many preference points are a fault, and the last reason for one" {
+  rules = Rules { ..usual, preference_limit: :at_most(10) }
+  right: List<Candidate> = [sat("A", [96, 96]), sat("B", [90, 90], 5)]
+  given = right + [sat("C", [70, 70], 50), sat("D", [650, 60], 50)]
+  faults: List<Fault> = [
+    Fault { id: "C", reason: :preference_above_limit },
+    Fault { id: "D", reason: :score_above_maximum },
+  ]
+
+  expect make_list(exam, [], given, rules) fails ListProblem.candidates_at_fault(faults)
+  expect refusal([], given[..3], rules)
+    == `candidate "C": the preference points are above the stated limit or the ceiling`
+
+  list = make_list(exam, [], right + [sat("C", [70, 70], 5)], rules)
+  expect ranks(list.ranked) == "1 A, 2 B, 3 C"
+  expect list.ranked.map(entry => summary(entry.id, entry.rating))
+    == ["A 96 96.00", "B 90 95.00", "C 70 75.00"]
+}
+
 const with_totals = [
   ExamPart { weight: Weight(2, 3), marked: :out_of(80) },
   ExamPart { weight: Weight(1, 3), marked: :out_of(25) },

@@ -9,6 +9,7 @@ pub type Problem =
   | score_above_maximum
   | totals_too_varied
   | ceiling_below_full_marks
+  | preference_above_limit
 
 pub Problem is Shown {
   fn text(self) -> Text {
@@ -23,6 +24,7 @@ pub Problem is Shown {
         "the totals are too varied: what their marks are worth has no common denominator below 2^63"
       :ceiling_below_full_marks =>
         "the ceiling is below 100, which full marks count as in a part that states a total"
+      :preference_above_limit => "the preference points are above the stated limit or the ceiling"
     }
   }
 }

@@ -23,8 +23,20 @@ pub type Places = exact.Places
 pub type Rounding = rounding.Rounding
 pub type Problem = problem.Problem
 
+// The most preference points that anyone may have. This isn't a `Points?`, or the none from
+// `read_points("10,0")` would pass for rules that state no limit.
+pub type PreferenceLimit =
+  | ceiling
+  // The lower of this and the ceiling applies.
+  | at_most(Points)
+
 // What's the same for every candidate who sits an exam.
-pub data Rules { passing_mark: Points, ceiling: Points, rounding: Rounding }
+pub data Rules {
+  passing_mark: Points,
+  ceiling: Points,
+  rounding: Rounding,
+  preference_limit: PreferenceLimit = :ceiling,
+}
 
 pub data Rating {
   // The weighted sum of what the scores count as. It's neither rounded nor held to the ceiling.

@@ -296,3 +296,32 @@ test "a ceiling below 100 comes after the mark's problem, and before the score's
   expect rate(parts, 0, Rules { ..usual, ceiling: 10 }) fails :mark_above_ceiling
   expect rate(parts[..1], 0, Rules { ..usual, ceiling: 99 }) fails :weights_below_one
 }
+
+// A written test and an oral, with no maximums or totals.
+fn in_points(written: Points, oral: Points) -> List<Part> {
+  [Part { score: written, weight: Weight(2, 3) }, Part { score: oral, weight: Weight(1, 3) }]
+}
+
+const up_to_ten = Rules { ..usual, preference_limit: :at_most(10) }
+
+test "preference points may equal the limit, and any more are refused, even with a fail" {
+  expect summary(rate(in_points(70, 70), 10, up_to_ten)) == "70 passed, +10, 80"
+  expect rate(in_points(70, 70), each(10.000001, 50), up_to_ten) fails :preference_above_limit
+  expect rate(in_points(60, 60), 50, up_to_ten) fails :preference_above_limit
+}
+
+test "the ceiling limits preference points, if no lower limit is stated" {
+  rules = each(usual, Rules { ..usual, preference_limit: :at_most(200) })
+  expect summary(rate(in_points(70, 70), 100, rules)) == "70 passed, +30, 100"
+  expect rate(in_points(70, 70), each(100.000001, 500), rules) fails :preference_above_limit
+}
+
+test "a limit of 0 allows no preference points" {
+  rules = Rules { ..usual, preference_limit: :at_most(0) }
+  expect summary(rate(in_points(70, 70), 0, rules)) == "70 passed, +0, 70"
+  expect rate(in_points(70, 70), 5, rules) fails :preference_above_limit
+}
+
+test "the preference points' problem comes last, after the score's" {
+  expect rate(in_points(650, 60), 50, up_to_ten) fails :score_above_maximum
+}

@@ -12,7 +12,11 @@ pub type ListProblem =
 
 pub data Fault { id: Text, reason: Reason }
 
-pub type Reason = repeated_id | wrong_number_of_scores | score_above_maximum
+pub type Reason =
+  | repeated_id
+  | wrong_number_of_scores
+  | score_above_maximum
+  | preference_above_limit
 
 pub type CertificateProblem =
   | number_below_one
@@ -40,6 +44,7 @@ pub Reason is Shown {
       :repeated_id => "the identifier is used more than once"
       :wrong_number_of_scores => "the number of scores isn't the number of parts"
       :score_above_maximum => "{Problem.score_above_maximum}"
+      :preference_above_limit => "{Problem.preference_above_limit}"
     }
   }
 }

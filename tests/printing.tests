@@ -61,11 +61,9 @@ test "an amount that's a hair off the mark doesn't print as the mark" {
 }
 
 // Starts from the mistake, so that the words are checked against what really caused them.
-fn refusal(weights: [Weight], rules: Rules) -> Text {
-  _ = ratings.rate(weights.map(weight => Part { score: 80, weight }), 0, rules) catch problem {
-    return "{problem}"
-  }
-
+fn refusal(weights: [Weight], rules: Rules, preference: Points = 0) -> Text {
+  parts = weights.map(weight => Part { score: 80, weight })
+  _ = ratings.rate(parts, preference, rules) catch problem { return "{problem}" }
   "not refused"
 }
 
@@ -80,6 +78,8 @@ test "a refusal says what was wrong" {
     == "the passing mark is above the ceiling"
   expect refusal([Weight(1, 1)], Rules { ..usual, ceiling: 79 })
     == "a score is above its part's maximum or total, or above the ceiling if the part states neither"
+  expect refusal([Weight(1, 1)], usual, 500)
+    == "the preference points are above the stated limit or the ceiling"
 }
 
 fn refusal_out_of(totals: [Total], rules: Rules) -> Text {

@@ -133,6 +133,28 @@ pub proof fn too_high_is_never_rated(exam: [Part], preference: Points, rules: Ru
   }
 }
 
+// Preference points that are too high never decide a rating, or anyone's place on a list.
+pub proof fn too_many_points_are_never_rated(exam: [Part], preference: Points, rules: Rules) {
+  claim if rate(exam, preference, rules) returns _ {
+    preference <= rules.ceiling
+      and if rules.preference_limit is :at_most(limit) { preference <= limit }
+  }
+}
+
+pub proof fn too_many_points_are_never_listed(
+  exam: [ExamPart],
+  tie_breaks: [TieBreak],
+  candidates: [Candidate],
+  rules: Rules,
+) {
+  claim if make_list(exam, tie_breaks, candidates, rules) returns _ {
+    every one in candidates {
+      one.preference <= rules.ceiling
+        and if rules.preference_limit is :at_most(limit) { one.preference <= limit }
+    }
+  }
+}
+
 // Nobody fails whose rating reaches the ceiling before any points are added.
 pub proof fn reaching_the_ceiling_passes(exam: [Part], preference: Points, rules: Rules) {
   claim if rate(exam, preference, rules) returns rating {

@@ -166,28 +166,40 @@ test "doing better never costs a rank or a certificate" (
 // The written test's maximum is 4, and the oral's 5.
 type Score = Int where 3 <= it <= 6
 
-fn reason(papers: [List<Score>]) -> Reason? {
-  if papers.size > 1 { return :repeated_id }
-  [written, oral] = try papers.first() else return :wrong_number_of_scores
-  if written > 4 or oral > 5 { :score_above_maximum } else { none }
+// The limit that's stated is 3.
+type Preference = Int where 2 <= it <= 4
+
+data Row { id: IdAt, scores: List<Score>, preference: Preference }
+
+fn reason(rows: [Row]) -> Reason? {
+  if rows.size > 1 { return :repeated_id }
+  row = try rows.first()
+  [written, oral] = row.scores else return :wrong_number_of_scores
+  if written > 4 or oral > 5 { return :score_above_maximum }
+  if row.preference > 3 { :preference_above_limit } else { none }
 }
 
-test "a refusal matches the model" (drawn: List<(IdAt, Score, Score, List<Score>?)>) {
-  rows = drawn.map(((at, written, oral, odd)) => (ids[at], odd else [written, oral]))
+test "a refusal matches the model" (drawn: List<(IdAt, Score, Score, List<Score>?, Preference)>) {
+  rows = drawn.map(((id, written, oral, odd, preference)) => {
+    Row { id, scores: odd else [written, oral], preference }
+  })
+
   faults = ids.filter_map(id => {
-    papers = rows.filter(row => row.0 == id).map(row => row.1)
-    Fault { id, reason: try reason(papers) }
+    Fault { id, reason: try reason(rows.filter(row => ids[row.id] == id)) }
   })
 
-  given = rows.map(((id, scores)) => {
-    Candidate { id, preference: 0, scores: scores.map(score => points(score)) }
+  given = rows.map(row => Candidate {
+    id: ids[row.id],
+    preference: points(row.preference),
+    scores: row.scores.map(score => points(score)),
   })
 
+  limited = Rules { ..rules, preference_limit: :at_most(3) }
   for order in [given, given.reversed()] {
     if faults.is_empty() {
-      expect eligible.make_list(exam, [], order, rules) succeeds
+      expect eligible.make_list(exam, [], order, limited) succeeds
     } else {
-      expect eligible.make_list(exam, [], order, rules) fails ListProblem.candidates_at_fault(
+      expect eligible.make_list(exam, [], order, limited) fails ListProblem.candidates_at_fault(
         faults
       )
     }

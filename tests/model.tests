@@ -1,7 +1,7 @@
 // Compares the package with the spec's words, worked in schoolbook fractions of any size.
 
 import big { Integer }
-import ratings { ExactPoints, Part, Points, Rounding, Rules, Total, Weight }
+import ratings { ExactPoints, Part, Points, PreferenceLimit, Rounding, Rules, Total, Weight }
 
 // A number of points. The denominator is positive, and nothing is ever reduced.
 data Fraction { numerator: Integer, denominator: Integer }
@@ -90,7 +90,12 @@ fn are_too_varied(parts: [Part]) -> Bool {
   common.to_int() is none
 }
 
-// Rules and scores that are refused are then put right, so that they test the arithmetic too.
+fn most_points(rules: Rules) -> Points {
+  if rules.preference_limit is :at_most(limit) { min(limit, rules.ceiling) } else { rules.ceiling }
+}
+
+// Rules, scores and points that are refused are then put right, so that they test the arithmetic
+// too.
 fn expect_model(parts: [Part], preference: Points, drawn: Rules) {
   if are_too_varied(parts) {
     expect ratings.rate(parts, preference, drawn) fails :totals_too_varied
@@ -120,7 +125,11 @@ fn expect_model(parts: [Part], preference: Points, drawn: Rules) {
     part
   })
 
-  expect_rating(allowed, preference, rules)
+  if preference > most_points(rules) {
+    expect ratings.rate(allowed, preference, rules) fails :preference_above_limit
+  }
+
+  expect_rating(allowed, min(preference, most_points(rules)), rules)
 }
 
 // Gives each score its share of the whole, in lowest terms so that the denominators differ.
@@ -137,12 +146,13 @@ type SmallShare = Int where 1 <= it <= 5
 
 fn quarters(count: Quarters) -> Points { Points.units(count * 250_000) }
 
-// With so few values, a rating often lands on the mark, the ceiling or a tie, and a score on
-// its maximum.
+// With so few values, a rating often lands on the mark, the ceiling or a tie, a score on its
+// maximum, and the preference points on their limit.
 test "small exams match the model" (
   first: (Quarters, SmallShare, Quarters?),
   others: List<(Quarters, SmallShare, Quarters?)>,
   preference: Quarters,
+  limit: Quarters?,
   mark: Quarters,
   rounding: Rounding,
 ) {
@@ -150,7 +160,13 @@ test "small exams match the model" (
     (quarters(score), Int(share), maximum.map(count => quarters(count)))
   }))
 
-  rules = Rules { passing_mark: quarters(mark), ceiling: 5, rounding }
+  preference_limit: PreferenceLimit = if limit is some(count) {
+    :at_most(quarters(count))
+  } else {
+    :ceiling
+  }
+
+  rules = Rules { passing_mark: quarters(mark), ceiling: 5, rounding, preference_limit }
   expect_model(parts, quarters(preference), rules)
 }
 

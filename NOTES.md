@@ -9,7 +9,7 @@
 3. My final rating is rounded once, by the stated rule.
 4. Nobody's final rating is above the ceiling.
 5. The order in which the parts are listed changes neither my rating nor a refusal.
-6. Preference points never lower my rating.
+6. Preference points, up to the limit, never lower my rating.
 7. A better score, up to its part's maximum, never costs me a pass, or lowers my rating.
 8. Writing a weight another way, as 30/100 for 3/10, never gives me a different rating.
 9. My scores are read exactly or refused, and printing my rating never rounds it again.
@@ -19,10 +19,12 @@
 13. A list is made whole or not at all, and a refusal for its candidates names everyone at fault.
 14. My rank is one more than the number who rank above me, by final rating and then by the stated tie-breaks.
 15. Nobody is passed over: a certificate that names someone names every available candidate ranked as high or higher, and never anyone who failed.
-16. A better score, up to its maximum, or more preference points never worsens my rank or takes me off a certificate.
+16. A better score, up to its maximum, or more preference points, up to the limit, never worsens my rank or takes me off a certificate.
 17. The order in which candidates are given changes no list, certificate or refusal.
 18. Only my share of the total counts: 30 out of 40 never gives me a different rating from 60 out of 80.
 19. In an exam that states no total, nothing is scaled, and no refusal that's about totals is given.
+20. No rating is ever given from preference points above the stated limit or the ceiling, and a limit that couldn't be read never passes for none.
+21. Each of README.md's examples can be released from a separate project.
 
 ## Other rules
 The owner has settled these:
@@ -35,8 +37,8 @@ The owner has settled these:
 - A part's maximum is the one that it states, above or below the ceiling, or else the ceiling. If the part states a total, it's the lower of that and any maximum that it states, in its own marks. It applies even where the part's weight is 0.
 - A total is a whole number from 1 to 1,000,000.
 - Full marks count as 100, whatever the ceiling is. So an exam that states any total is refused if its ceiling is below 100.
-- A score may equal its maximum, and a mark may equal the ceiling.
-- If several refusals apply, the ceiling's comes first, then the denominators', the weights' sum, the mark's, the one for a ceiling below 100 and the score's.
+- A score may equal its maximum, preference points their limit, and a mark may equal the ceiling.
+- If several refusals apply, the ceiling's comes first, then the denominators', the weights' sum, the mark's, the one for a ceiling below 100, the score's and the preference points'.
 - The preference tie-break goes by the points that a candidate is entitled to, even if they don't fit under the ceiling.
 - Within a rank, among those who failed, and in a refusal, candidates come in order of identifier. Identifiers are compared exactly, by character code, so B10 comes before B9.
 - A certificate never splits a tie, so it may have more names than were asked for.

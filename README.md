@@ -8,7 +8,13 @@ Add it to your program with `stet add DIR exams/ratings`, where DIR is this fold
 import exams/ratings { Part, Rounding, Rules, Weight }
 
 fn main() {
-  rules = Rules { passing_mark: 70, ceiling: 100, rounding: Rounding { places: 2, mode: :half_up } }
+  rules = Rules {
+    passing_mark: 70,
+    ceiling: 100,
+    rounding: Rounding { places: 2, mode: :half_up },
+    preference_limit: :at_most(10),  // Nobody is entitled to more preference points than this.
+  }
+
   parts = [
     Part { score: 82, weight: Weight(2, 3) },
     Part { score: 91.5, weight: Weight(1, 3), maximum: 110 },  // This part has extra credit.
@@ -30,12 +36,15 @@ demo/main.stet rates seven candidates, some of them at the mark and the ceiling,
 | `Part` | A `score`, a `weight` and an optional `maximum`, which is the highest score that's accepted. It may also state a total, as in `marked: :out_of(80)`. A part that states neither has the ceiling as its maximum. |
 | `Total` | What a part is marked out of, a whole number from 1 to 1,000,000. `:out_of(n)` panics if it's out of range, so for input use `Total.of(n)`, which returns none instead. |
 | `Weight` | A fraction from 0 to 1. Write 30% as `Weight(30, 100)`. That call panics if the fraction is out of range, so for input use `Weight.of`, which returns none instead. |
+| `PreferenceLimit` | The most preference points that are accepted. It's `:ceiling` unless the rules state `:at_most(points)`, and then the lower of that and the ceiling applies. |
 | `Rounding` | 0 to 6 `places`, and a `mode`: `:half_up`, `:half_down`, `:half_even`, `:up` (or `:ceiling`) or `:down` (or `:floor`). |
 | `ExactPoints` | The unaugmented rating, or the points applied, which are never rounded. It's `truncated`, plus `remainder / divisor` of a millionth. It prints with `...` if it goes on past six places. |
 
 **Go by `passed`, and not by the final rating.** The mark is compared with the exact rating, so 69.996 fails a mark of 70 although it rounds to 70.00. `points_applied` counts only the points that fit under the ceiling, before any rounding.
 
 **State a part's `maximum` if it isn't the ceiling.** It may be lower, as when parts are marked out of 100 and preference points can lift a rating to 110, or higher, for extra credit. It's only a limit, and doesn't scale the score: 18 with a maximum of 20 counts as 18. To have it count as 90, state a total instead. A slip that stays within the maximum, such as 6.5 for 65, isn't noticed.
+
+**State a `preference_limit`.** With only the ceiling as a limit, 50 typed for 5.0 is accepted. A slip that stays within the limit, such as 10 for 1.0, isn't noticed.
 
 `rate` fails with a `Problem` in these cases. If several apply, it gives the first.
 
@@ -48,6 +57,7 @@ demo/main.stet rates seven candidates, some of them at the mark and the ceiling,
 | `:mark_above_ceiling` | The passing mark is above the ceiling, as with 700 typed for 70.0. |
 | `:ceiling_below_full_marks` | Some part states a total, and the ceiling is below 100. |
 | `:score_above_maximum` | A score is above its part's maximum or total, as with 650 typed for 65.0, even if that part's weight is 0. |
+| `:preference_above_limit` | The preference points are above the stated limit or the ceiling, even if the candidate fails. |
 
 ## Parts that are marked out of their own totals
 ```stet
@@ -120,7 +130,7 @@ Within a rank, among those who failed and in a refusal, candidates are in order 
 |-|-|
 | `:exam(problem)` | `rate` would refuse the ceiling, the denominators, the weights, the totals or the mark. This applies even with no candidates. |
 | `:no_such_part` | A tie-break picks a part that the exam doesn't have. |
-| `:candidates_at_fault(faults)` | Each `Fault` has an `id` and the first `reason` that applies to it: `:repeated_id`, `:wrong_number_of_scores` or `:score_above_maximum`. Every identifier that's at fault is named once. |
+| `:candidates_at_fault(faults)` | Each `Fault` has an `id` and the first `reason` that applies to it: `:repeated_id`, `:wrong_number_of_scores`, `:score_above_maximum` or `:preference_above_limit`. Every identifier that's at fault is named once. |
 
 | CertificateProblem | Why |
 |-|-|
@@ -136,6 +146,7 @@ For all inputs, assuming the claims of Stet's standard library, and that time an
 - The final rating is the unaugmented rating plus those points, held to the ceiling and rounded once by the stated rule. It's never above the ceiling.
 - `rate` fails in just the cases above, in that order, and never panics.
 - No rating is ever given from a score above its part's maximum or total, or against a mark above the ceiling.
+- No rating or list is ever given from preference points above the stated limit or the ceiling.
 - The unaugmented rating can be above the ceiling only through extra credit, in a part that has no total and a maximum above the ceiling.
 - A candidate passes if their unaugmented rating reaches the ceiling. A final rating that's only rounded up to the ceiling isn't enough.
 - An exam that states no total is rated from its scores as they are, and is never refused for a reason that's about totals.
@@ -146,7 +157,7 @@ For all inputs, assuming the claims of Stet's standard library, and that time an
 - Writing a weight another way, as 30/100 for 3/10, gives the same rating, unless the exam is then refused as `:denominator_too_large` or `:totals_too_varied`.
 - Only the share of a total counts: 30 out of 40 never gives a different rating from 60 out of 80, or from 75 in a part with no total. But one exam may be refused where the other isn't, for a reason in the table of problems.
 - Stating, changing or dropping a maximum never changes a rating, so long as each score is still within its own.
-- Preference points never change who passes, and having more never lowers a final rating.
+- Up to the limit, preference points never change who passes, and having more never lowers a final rating.
 - Raising scores up to their maximums, with all else the same, never costs a pass or lowers a final rating.
 - The unaugmented rating is between the lowest score and the highest, taking each as a percentage if its part has a total. Whoever meets the mark in every part passes, and whoever misses it in every part fails.
 - A candidate who passes never has a final rating below the mark, unless the mark has more places than the rounding keeps.
@@ -156,7 +167,7 @@ For all inputs, assuming the claims of Stet's standard library, and that time an
 - One candidate ranks above another exactly when their final rating is higher, or it's equal and the first tie-break on which they differ is theirs. Each rank is one more than the number who rank above.
 - A certificate has just the available candidates who have fewer than its number of available candidates ranked above them, in the list's order and with its ranks and ratings.
 - Nobody is passed over: a certificate that names someone names every available candidate ranked as high or higher, and never anyone who failed or is unavailable.
-- With all else the same, better scores up to their maximums, or more preference points, never worsen a candidate's rank, take them off a certificate, or get the list refused.
+- With all else the same, better scores up to their maximums, or more preference points up to the limit, never worsen a candidate's rank, take them off a certificate, or get the list refused.
 - Giving the candidates in another order gives the same list, and so the same certificates, or the same refusal. Nor does the order of those unavailable matter, or giving one twice.
 - `make_list` and `certify` fail in just the cases above, in that order, and never panic. A refusal has each identifier that's at fault once, and no other. That its words show them all is only tested.
 - Within a rank, among those who failed and in a refusal, identifiers are in the order of Stet's `<`. That this is the order of character codes is only tested.
@@ -171,6 +182,7 @@ For all inputs, assuming the claims of Stet's standard library, and that time an
 ## What's only tested or checked
 - `read_points` is compared with a separate reader, on short texts, on long numbers, and on numbers with a stray character.
 - A printed rating reads back the same, at any number of places.
+- A preference limit that couldn't be read doesn't build, or is refused if it's in JSON.
 - The words of each `Problem` are tested against the mistake that causes it.
 - `rate` is compared with a model in fractions of any size, and is run on an exam of ten million parts, with and without totals, and with and without a slip in the last. Its speed isn't proved.
 - Lists, certificates and their refusals are compared with a model that ranks by counting, and the words of each refusal are tested. A list from scores out of totals is compared with the list from their percentages.

@@ -20,6 +20,7 @@ pub proof fn a_valid_exam_is_rated(
   share: Int,
   whole: Int,
   preference: Int,
+  limit: Int?,
   mark: Int,
   ceiling: Int,
   places: Int,
@@ -32,6 +33,7 @@ pub proof fn a_valid_exam_is_rated(
   require 0 <= share <= whole, 1 <= whole <= Int.max_value()
   require 0 <= places <= 6, ceiling % pow10(6 - places) == 0, mark <= ceiling
   require scores.0 <= ceiling, scores.1 <= maximum
+  require preference <= ceiling, if limit is some(most) { preference <= most <= Int.max_value() }
 
   spec exam = [
     Part { score: Points.units(scores.0), weight: Weight(share, whole) },
@@ -46,6 +48,7 @@ pub proof fn a_valid_exam_is_rated(
     passing_mark: Points.units(mark),
     ceiling: Points.units(ceiling),
     rounding: Rounding { places, mode },
+    preference_limit: if limit is some(most) { :at_most(Points.units(most)) } else { :ceiling },
   }
 
   claim rate(exam, Points.units(preference), rules) returns _
@@ -72,6 +75,7 @@ pub proof fn a_valid_exam_with_totals_is_rated(
     whole * totals[0] * totals[1] * totals[2] <= Int.max_value()
   require rules.ceiling.units % rules.rounding.step() == 0
   require rules.passing_mark <= rules.ceiling, rules.ceiling >= 100
+  require ratings.is_within_limit(preference, rules)
 
   spec exam = [
     Part {
@@ -247,8 +251,7 @@ pub proof fn only_the_share_counts(a: [Part], b: [Part], preference: Points, rul
   ratings_agree(a, b, preference, rules)
 }
 
-// An exam that states no total is rated and refused by just the rules that there were before
-// totals.
+// An exam that states no total is rated and refused by just the rules that aren't about totals.
 pub proof fn no_total_changes_nothing(exam: [Part], preference: Points, rules: Rules) {
   require every part in exam { part.marked is :in_points }
   claim if rules.ceiling.units % rules.rounding.step() != 0 {
@@ -262,6 +265,8 @@ pub proof fn no_total_changes_nothing(exam: [Part], preference: Points, rules: R
       rate(exam, preference, rules) fails :mark_above_ceiling
     } else if any part in exam { part.score > (part.maximum else rules.ceiling) } {
       rate(exam, preference, rules) fails :score_above_maximum
+    } else if not ratings.is_within_limit(preference, rules) {
+      rate(exam, preference, rules) fails :preference_above_limit
     } else {
       rate(exam, preference, rules) returns rating
         and rating.unaugmented.is_quotient(
@@ -282,17 +287,19 @@ pub proof fn no_total_changes_nothing(exam: [Part], preference: Points, rules: R
   }
 }
 
-// No amount of preference decides who passes, or changes anything for a candidate who fails.
+// No preference within the limit decides who passes, or changes anything for a candidate who fails.
 pub proof fn points_never_rescue(exam: [Part], preference: Points, rules: Rules) {
+  require ratings.is_within_limit(preference, rules)
   claim if rate(exam, 0, rules) returns plain {
     rate(exam, preference, rules).passed == plain.passed
       and (plain.passed or rate(exam, preference, rules) == plain)
   }
 }
 
-// Nobody is worse off for having more preference points, whatever the rounding and the ceiling do.
+// Nobody is worse off for having more preference points, up to the limit, whatever the rounding and
+// the ceiling do.
 pub proof fn points_never_hurt(exam: [Part], fewer: Points, more: Points, rules: Rules) {
-  require fewer <= more
+  require fewer <= more, ratings.is_within_limit(more, rules)
   claim if rate(exam, fewer, rules) returns lower {
     lower.augmented <= rate(exam, more, rules).augmented
   }
@@ -453,8 +460,8 @@ pub proof fn candidates_order_is_ignored(
   if roster.check_exam(exam, rules) returns _ { rating_all_ignores_order(exam, a, b, rules) }
 }
 
-// Better scores, up to their maximums, or more preference points never get a list refused, worsen
-// that candidate's rank or take them off a certificate.
+// Better scores, up to their maximums, or more preference points, up to the limit, never get a list
+// refused, worsen that candidate's rank or take them off a certificate.
 pub proof fn doing_better_never_hurts(
   exam: [ExamPart],
   tie_breaks: [TieBreak],
@@ -465,7 +472,7 @@ pub proof fn doing_better_never_hurts(
   number: Int,
   unavailable: [Text],
 ) {
-  require only_one_improved(was, now, me, exam, rules.ceiling)
+  require only_one_improved(was, now, me, exam, rules)
 
   claim if make_list(exam, tie_breaks, was, rules) returns list {
     every mine in list.ranked {
@@ -492,7 +499,7 @@ pub proof fn doing_better_never_hurts(
   }
 
   if make_list(exam, tie_breaks, was, rules) returns old_list {
-    improving_is_no_fault(was, now, me, exam, rules.ceiling)
+    improving_is_no_fault(was, now, me, exam, rules)
     if make_list(exam, tie_breaks, now, rules) returns new_list
         and roster.rate_all(exam, was, rules) returns x
         and roster.rate_all(exam, now, rules) returns y {
@@ -504,32 +511,28 @@ pub proof fn doing_better_never_hurts(
   }
 }
 
-// Whether the candidates are the same, except that the one at `me` may have more preference points,
-// and higher scores up to their maximums.
+// Whether the candidates are the same, except that the one at `me` may have more preference points
+// up to the limit, and higher scores up to their maximums.
 pub spec fn only_one_improved(
   was: [Candidate],
   now: [Candidate],
   me: Int,
   exam: [ExamPart],
-  ceiling: Points,
+  rules: Rules,
 ) -> Bool {
   0 <= me < was.size
     and was.size == now.size
     and (every at in 0..was.size { at == me or was[at] == now[at] })
-    and is_improvement(was[me], now[me], exam, ceiling)
+    and is_improvement(was[me], now[me], exam, rules)
 }
 
-pub spec fn is_improvement(
-  was: Candidate,
-  now: Candidate,
-  exam: [ExamPart],
-  ceiling: Points,
-) -> Bool {
+pub spec fn is_improvement(was: Candidate, now: Candidate, exam: [ExamPart], rules: Rules) -> Bool {
   was.id == now.id
     and was.preference <= now.preference
+    and ratings.is_within_limit(now.preference, rules)
     and was.scores.size == exam.size
     and now.scores.size == exam.size
     and every at in 0..exam.size {
-      was.scores[at] <= now.scores[at] and exam[at].admits(now.scores[at], ceiling)
+      was.scores[at] <= now.scores[at] and exam[at].admits(now.scores[at], rules.ceiling)
     }
 }

@@ -38,6 +38,10 @@ pub data Rules {
   preference_limit: PreferenceLimit = :ceiling,
 }
 
+internal fn Rules.most_preference(self) -> Points {
+  if @preference_limit is :at_most(limit) { min(limit, @ceiling) } else { @ceiling }
+}
+
 pub data Rating {
   // The weighted sum of what the scores count as. It's neither rounded nor held to the ceiling.
   unaugmented: ExactPoints,
@@ -61,6 +65,8 @@ pub fn rate(parts: [Part], preference: Points, rules: Rules) -> Rating fails Pro
     fails :ceiling_below_full_marks
   } else if not are_within_maximums(parts, rules.ceiling) {
     fails :score_above_maximum
+  } else if not is_within_limit(preference, rules) {
+    fails :preference_above_limit
   } else {
     succeeds
       and exam.sum_denominator(parts) returns common
@@ -86,6 +92,9 @@ pub fn rate(parts: [Part], preference: Points, rules: Rules) -> Rating fails Pro
   }
 
   unaugmented = exam.weighted_sum(parts, common, rules.ceiling)
+
+  // With 50 typed for 5.0, a candidate who only just passed could come first.
+  if preference > rules.most_preference() { fail :preference_above_limit }
 
   // Points are whole millionths, so the remainder can't change a >= against them.
   passed = unaugmented.truncated >= rules.passing_mark
@@ -135,6 +144,12 @@ pub spec fn is_within_maximum(
   (if maximum is some(stated) { score <= stated })
     and (if marked is :out_of(total) { score.units <= total * 1_000_000 })
     and if maximum is none and marked is :in_points { score <= ceiling }
+}
+
+// Whether preference points are within both the ceiling and any limit that the rules state.
+pub spec fn is_within_limit(preference: Points, rules: Rules) -> Bool {
+  preference <= rules.ceiling
+    and if rules.preference_limit is :at_most(limit) { preference <= limit }
 }
 
 // Whether the rest of a rating follows from the unaugmented one, in exact arithmetic.

@@ -59,14 +59,16 @@ pub spec fn fault_of(
   one: Candidate,
   exam: [ExamPart],
   candidates: [Candidate],
-  ceiling: Points,
+  rules: Rules,
 ) -> Reason? {
   if candidates.count(other => other.id == one.id) > 1 {
     :repeated_id
   } else if one.scores.size != exam.size {
     :wrong_number_of_scores
-  } else if any at in 0..exam.size { not exam[at].admits(one.scores[at], ceiling) } {
+  } else if any at in 0..exam.size { not exam[at].admits(one.scores[at], rules.ceiling) } {
     :score_above_maximum
+  } else if not ratings.is_within_limit(one.preference, rules) {
+    :preference_above_limit
   } else {
     none
   }
@@ -77,26 +79,29 @@ pub spec fn are_the_faults(
   faults: [Fault],
   exam: [ExamPart],
   candidates: [Candidate],
-  ceiling: Points,
+  rules: Rules,
 ) -> Bool {
   faults.strictly_sorted((a, b) => a.id < b.id)
     and (every fault in faults {
       any one in candidates {
-        one.id == fault.id and fault_of(one, exam, candidates, ceiling) == fault.reason
+        one.id == fault.id and fault_of(one, exam, candidates, rules) == fault.reason
       }
     })
     and every one in candidates {
-      if fault_of(one, exam, candidates, ceiling) is some(reason) {
+      if fault_of(one, exam, candidates, rules) is some(reason) {
         faults.has(Fault { id: one.id, reason })
       }
     }
 }
 
-// Refuses rules, weights or totals that `rate` would. No score of 0 is above its maximum, so
-// whatever is wrong with a blank paper is wrong with the exam.
+// Refuses rules, weights or totals that `rate` would. Neither a score nor preference points can
+// be too high at 0, so whatever is wrong with a blank paper is wrong with the exam.
 pub fn check_exam(exam: [ExamPart], rules: Rules) fails ListProblem {
   claim if ratings.rate(blank_paper(exam), 0, rules) fails problem {
-    fails :exam(given) and given == problem and problem is not :score_above_maximum
+    fails :exam(given)
+      and given == problem
+      and problem is not :score_above_maximum
+      and problem is not :preference_above_limit
   } else {
     succeeds
   }
@@ -110,8 +115,8 @@ pub fn blank_paper(exam: [ExamPart]) -> List<Part> { exam.map(part => part.score
 // exam has passed `check_exam`, only the candidates' faults can make this fail.
 pub fn rate_all(exam: [ExamPart], candidates: [Candidate], rules: Rules) -> List<Rated>
     fails ListProblem {
-  claim if any one in candidates { fault_of(one, exam, candidates, rules.ceiling) is not none } {
-    fails :candidates_at_fault(faults) and are_the_faults(faults, exam, candidates, rules.ceiling)
+  claim if any one in candidates { fault_of(one, exam, candidates, rules) is not none } {
+    fails :candidates_at_fault(faults) and are_the_faults(faults, exam, candidates, rules)
   } else if check_exam(exam, rules) returns _ {
     succeeds
   }
@@ -120,7 +125,7 @@ pub fn rate_all(exam: [ExamPart], candidates: [Candidate], rules: Rules) -> List
     is_in_order(result) and are_rated_alone(result, exam, candidates, rules)
   }
 
-  faults = find_faults(exam, candidates, rules.ceiling)
+  faults = find_faults(exam, candidates, rules)
   if not faults.is_empty() { fail :candidates_at_fault(faults) }
 
   sorted = in_order(candidates)
@@ -161,28 +166,28 @@ pub fn paper(exam: [ExamPart], candidate: Candidate) -> List<Part> {
   List.filled_by(exam.size, at => exam[at].scored(candidate.scores[at]))
 }
 
-fn find_faults(exam: [ExamPart], candidates: [Candidate], ceiling: Points) -> List<Fault> {
-  claim are_the_faults(result, exam, candidates, ceiling)
+fn find_faults(exam: [ExamPart], candidates: [Candidate], rules: Rules) -> List<Fault> {
+  claim are_the_faults(result, exam, candidates, rules)
 
   uses = count_uses(candidates)
   faults = candidates.filter_map(candidate => {
-    reason = try first_reason(exam, candidate, uses.get(candidate.id) != 1, ceiling)
+    reason = try first_reason(exam, candidate, uses.get(candidate.id) != 1, rules)
     Fault { id: candidate.id, reason }
   })
 
   prove every fault in faults {
     any one in candidates {
-      one.id == fault.id and fault_of(one, exam, candidates, ceiling) == fault.reason
+      one.id == fault.id and fault_of(one, exam, candidates, rules) == fault.reason
     }
   }
 
   prove every one in candidates {
-    if fault_of(one, exam, candidates, ceiling) is some(reason) {
+    if fault_of(one, exam, candidates, rules) is some(reason) {
       faults.has(Fault { id: one.id, reason })
     }
   }
 
-  proof an_id_has_one_reason(exam, candidates, ceiling)
+  proof an_id_has_one_reason(exam, candidates, rules)
   each_once(faults)
 }
 
@@ -215,13 +220,13 @@ fn first_reason(
   exam: [ExamPart],
   candidate: Candidate,
   is_repeated: Bool,
-  ceiling: Points,
+  rules: Rules,
 ) -> Reason? {
   if is_repeated { return :repeated_id }
   if candidate.scores.size != exam.size { return :wrong_number_of_scores }
-  if paper(exam, candidate).any(part => part.is_above_maximum(ceiling)) {
+  if paper(exam, candidate).any(part => part.is_above_maximum(rules.ceiling)) {
     return :score_above_maximum
   }
 
-  none
+  if candidate.preference > rules.most_preference() { :preference_above_limit } else { none }
 }

@@ -7,11 +7,11 @@ proof fn improving_is_no_fault(
   now: [Candidate],
   me: Int,
   exam: [ExamPart],
-  ceiling: Points,
+  rules: Rules,
 ) {
-  require only_one_improved(was, now, me, exam, ceiling)
-  require every one in was { roster.fault_of(one, exam, was, ceiling) is none }
-  claim every one in now { roster.fault_of(one, exam, now, ceiling) is none }
+  require only_one_improved(was, now, me, exam, rules)
+  require every one in was { roster.fault_of(one, exam, was, rules) is none }
+  claim every one in now { roster.fault_of(one, exam, now, rules) is none }
 }
 
 spec fn is_no_worse(now: Rated, was: Rated, tie_breaks: [TieBreak]) -> Bool {
@@ -28,7 +28,7 @@ proof fn rating_improves(
   rules: Rules,
 ) {
   require roster.is_rated_alone(was, exam, rules), roster.is_rated_alone(now, exam, rules)
-  require is_improvement(was.candidate, now.candidate, exam, rules.ceiling)
+  require is_improvement(was.candidate, now.candidate, exam, rules)
   claim is_no_worse(now, was, tie_breaks)
 
   spec worse = roster.paper(exam, was.candidate)
@@ -86,7 +86,7 @@ proof fn ratings_improve(
   tie_breaks: [TieBreak],
   rules: Rules,
 ) {
-  require only_one_improved(was, now, me, exam, rules.ceiling)
+  require only_one_improved(was, now, me, exam, rules)
   require roster.are_rated_alone(x, exam, was, rules), roster.is_in_order(x)
   require roster.are_rated_alone(y, exam, now, rules), roster.is_in_order(y)
   claim only_one_rose(x, y, was[me].id, tie_breaks)

@@ -10,6 +10,7 @@ proof fn scores_decide_no_other_refusal(
 ) {
   require blank.size <= Size.max_items()
   require parts.are_set_alike(blank, scored), ratings.are_within_maximums(scored, rules.ceiling)
+  require ratings.is_within_limit(preference, rules)
   claim if ratings.rate(blank, 0, rules) returns _ {
     ratings.rate(scored, preference, rules) returns _
   }
@@ -17,11 +18,11 @@ proof fn scores_decide_no_other_refusal(
   parts.denominator_ignores_scores(blank, scored)
 }
 
-proof fn an_id_has_one_reason(exam: [ExamPart], candidates: [Candidate], ceiling: Points) {
+proof fn an_id_has_one_reason(exam: [ExamPart], candidates: [Candidate], rules: Rules) {
   claim every a in candidates {
     every b in candidates {
       if a.id == b.id {
-        fault_of(a, exam, candidates, ceiling) == fault_of(b, exam, candidates, ceiling)
+        fault_of(a, exam, candidates, rules) == fault_of(b, exam, candidates, rules)
       }
     }
   }

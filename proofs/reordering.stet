@@ -12,7 +12,7 @@ proof fn rating_all_ignores_order(exam: [ExamPart], a: [Candidate], b: [Candidat
     roster.rate_all(exam, b, rules) fails refusal
   }
 
-  faults_ignore_order(exam, a, b, rules.ceiling)
+  faults_ignore_order(exam, a, b, rules)
   permutation_has_same_items(a, b)
   if roster.rate_all(exam, a, rules) returns x and roster.rate_all(exam, b, rules) returns y {
     ratings_are_unique(x, y, exam, a, b, rules)
@@ -24,10 +24,10 @@ proof fn rating_all_ignores_order(exam: [ExamPart], a: [Candidate], b: [Candidat
   }
 }
 
-proof fn faults_ignore_order(exam: [ExamPart], a: [Candidate], b: [Candidate], ceiling: Points) {
+proof fn faults_ignore_order(exam: [ExamPart], a: [Candidate], b: [Candidate], rules: Rules) {
   require is_permutation(a, b)
   claim every one in a {
-    roster.fault_of(one, exam, a, ceiling) == roster.fault_of(one, exam, b, ceiling)
+    roster.fault_of(one, exam, a, rules) == roster.fault_of(one, exam, b, rules)
   }
 }
 

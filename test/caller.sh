@@ -34,6 +34,7 @@ fn weigh(numerator: Int, denominator: Int) -> Weight? {
 
 fn rate(parts: [Part], preference: Points, rules: Rules) -> Rating {
   claim if succeeds { ratings.are_within_maximums(parts, rules.ceiling) }
+  claim if succeeds { preference <= rules.ceiling }
   claim if succeeds { result.follows(preference, rules) and result.augmented <= rules.ceiling }
   claim never panics
   claim terminates
@@ -91,3 +92,21 @@ END
 stet release
 printf '80.00\nA\n' >"$work/expected"
 out/main | diff "$work/expected" -
+
+# A limit that's read from text doesn't build until the caller has dealt with a failure to read it.
+builds_with_limit() {
+  cat >src/main.stet <<END
+import exams/ratings { Rounding, Rules }
+
+fn main() {
+  rounding = Rounding { places: 2, mode: :half_up }
+  rules = Rules { passing_mark: 70, ceiling: 100, rounding, preference_limit: $1 }
+  Console.print("{rules.preference_limit}")
+}
+END
+  stet check >/dev/null 2>&1
+}
+
+builds_with_limit ':at_most(ratings.read_points("10,0") else panic("unreadable"))'
+if builds_with_limit ':at_most(ratings.read_points("10,0"))'; then exit 1; fi
+if builds_with_limit 'ratings.read_points("10,0")'; then exit 1; fi

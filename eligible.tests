@@ -184,7 +184,7 @@ test "a score above its part's total is a fault, and one that's only above the c
   expect make_list(mixed, [], [sat("A", [150, 84], 5)], usual).ranked[0].rating.augmented == 83
 }
 
-test "a ceiling below 100 is the last of an exam's own problems, even with no candidates" {
+test "a ceiling below 100 comes after the mark's problem, even with no candidates" {
   rules = Rules { ..usual, ceiling: 99 }
   given = each<List<Candidate>>([], [sat("A", [81, 21])])
   tie_breaks = each<List<TieBreak>>([], [:score(2)])
@@ -192,6 +192,13 @@ test "a ceiling below 100 is the last of an exam's own problems, even with no ca
   expect make_list(with_totals, tie_breaks, given, Rules { ..usual, ceiling: 10 }) fails :exam(
     :mark_above_ceiling
   )
+}
+
+test "a mark that's out of reach is the last of an exam's own problems, even with no candidates" {
+  limited = [ExamPart { ..exam[0], maximum: 80 }, ExamPart { ..exam[1], maximum: 25 }]
+  given = each<List<Candidate>>([], [sat("A", [81, 21], 500)])
+  tie_breaks = each<List<TieBreak>>([], [:score(2)])
+  expect make_list(limited, tie_breaks, given, usual) fails :exam(:mark_out_of_reach)
 }
 
 test "totals that are too varied are refused, even with no candidates" {

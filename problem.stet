@@ -10,6 +10,7 @@ pub type Problem =
   | totals_too_varied
   | ceiling_below_full_marks
   | preference_above_limit
+  | mark_out_of_reach
 
 pub Problem is Shown {
   fn text(self) -> Text {
@@ -25,6 +26,7 @@ pub Problem is Shown {
       :ceiling_below_full_marks =>
         "the ceiling is below 100, which full marks count as in a part that states a total"
       :preference_above_limit => "the preference points are above the stated limit or the ceiling"
+      :mark_out_of_reach => "nobody could pass, even with every score at its part's maximum"
     }
   }
 }

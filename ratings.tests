@@ -325,3 +325,53 @@ test "a limit of 0 allows no preference points" {
 test "the preference points' problem comes last, after the score's" {
   expect rate(in_points(650, 60), 50, up_to_ten) fails :score_above_maximum
 }
+
+// The totals were given as maximums, so the highest rating is 61.666666...
+fn with_maximums(written: Points, oral: Points) -> List<Part> {
+  [
+    Part { score: written, weight: Weight(2, 3), maximum: 80 },
+    Part { score: oral, weight: Weight(1, 3), maximum: 25 },
+  ]
+}
+
+test "an exam that nobody could pass is refused, before a score or preference points are" {
+  expect rate(with_maximums(each(60, 81), 21), each(0, 500), usual) fails :mark_out_of_reach
+}
+
+test "the mark is compared with the exact highest rating" {
+  best = with_maximums(80, 25)
+  expect summary(rate(best, 5, Rules { ..usual, passing_mark: 61.666666 }))
+    == "61.666666... passed, +5, 66.67"
+  expect rate(best, 5, Rules { ..usual, passing_mark: 61.666667 }) fails :mark_out_of_reach
+}
+
+test "full marks reach a mark of 100, and no higher one, whatever the ceiling is" {
+  full = written_and_oral(80, 25)
+  rules = Rules { ..usual, passing_mark: 100, ceiling: 110 }
+  expect summary(rate(full, 5, rules)) == "100 passed, +5, 105"
+  expect rate(full, 5, Rules { ..rules, passing_mark: 100.000001 }) fails :mark_out_of_reach
+  expect rate(full, 5, Rules { ..rules, passing_mark: 700, ceiling: 1000 }) fails :mark_out_of_reach
+}
+
+test "maximums below the totals can put the mark out of reach, which comes after a low ceiling" {
+  var parts = written_and_oral(80, 25)
+  parts[0].maximum = 40
+  parts[1].maximum = 10
+  expect rate(parts, 5, usual) fails :mark_out_of_reach
+  expect rate(parts, 5, Rules { ..usual, ceiling: 99 }) fails :ceiling_below_full_marks
+}
+
+test "a missing total isn't noticed if the mark is still within reach" {
+  parts = [written_and_oral(60, 21)[0], with_maximums(60, 21)[1]]
+  expect summary(rate(parts, 5, usual)) == "57 failed, +0, 57"
+  expect rate(parts, 5, Rules { ..usual, passing_mark: 75 }) succeeds
+  expect rate(parts, 5, Rules { ..usual, passing_mark: 75.000001 }) fails :mark_out_of_reach
+}
+
+test "extra credit counts toward reaching the mark, and a part with no weight doesn't" {
+  low = Part { score: 0, weight: Weight(1, 2), maximum: 20 }
+  extra_credit = Part { score: 0, weight: Weight(1, 2), maximum: 120 }
+  unweighted = Part { score: 0, weight: Weight(0, 1), maximum: 1000 }
+  expect rate([low, extra_credit], 0, usual) succeeds
+  expect rate([low, low, unweighted], 0, usual) fails :mark_out_of_reach
+}

@@ -94,6 +94,8 @@ test "a refusal that comes of a total says what was wrong" {
     == "a score is above its part's maximum or total, or above the ceiling if the part states neither"
   expect refusal_out_of([80], Rules { ..usual, ceiling: 99 })
     == "the ceiling is below 100, which full marks count as in a part that states a total"
+  expect refusal_out_of([80], Rules { ..usual, passing_mark: 700, ceiling: 1000 })
+    == "nobody could pass, even with every score at its part's maximum"
   expect refusal_out_of([999_983, 999_979, 999_961, 999_959], usual)
     == "the totals are too varied: what their marks are worth has no common denominator below 2^63"
 }

@@ -159,6 +159,45 @@ pub proof fn too_many_points_are_never_listed(
   }
 }
 
+// Nobody is rated in an exam that they'd have failed even with the best scores that it accepts.
+pub proof fn a_rated_exam_can_be_passed(
+  exam: [Part],
+  best: [Part],
+  preference: Points,
+  rules: Rules,
+) {
+  require is_best_paper(best, exam, rules.ceiling)
+  claim if rate(exam, preference, rules) returns _ { rate(best, 0, rules).passed }
+}
+
+// Nor is a list made for such an exam, even if nobody sat it.
+pub proof fn a_listed_exam_can_be_passed(
+  exam: [ExamPart],
+  best: [Part],
+  tie_breaks: [TieBreak],
+  candidates: [Candidate],
+  rules: Rules,
+) {
+  require is_best_paper(best, roster.blank_paper(exam), rules.ceiling)
+  claim if make_list(exam, tie_breaks, candidates, rules) returns _ { rate(best, 0, rules).passed }
+}
+
+// Whether `best` is a result of the same exam, in which each score is the highest that's accepted.
+pub spec fn is_best_paper(best: [Part], exam: [Part], ceiling: Points) -> Bool {
+  is_same_but_for_scores(best, exam)
+    and ratings.are_within_maximums(best, ceiling)
+    and every part in best {
+      every score: Points {
+        score <= part.score
+          or not ratings.is_within_maximum(score, part.maximum, part.marked, ceiling)
+      }
+    }
+}
+
+pub spec fn is_same_but_for_scores(a: [Part], b: [Part]) -> Bool {
+  a.size == b.size and every at in 0..a.size { a[at] == Part { ..b[at], score: a[at].score } }
+}
+
 // Nobody fails whose rating reaches the ceiling before any points are added.
 pub proof fn reaching_the_ceiling_passes(exam: [Part], preference: Points, rules: Rules) {
   claim if rate(exam, preference, rules) returns rating {

@@ -47,13 +47,18 @@ fn scale(part: Part) -> Fraction {
   if part.marked is :out_of(total) { fraction(100, total) } else { fraction(1, 1) }
 }
 
-fn expect_rating(parts: [Part], preference: Points, rules: Rules) {
-  var unaugmented = fraction(0, 1)
+fn weighted_sum(parts: [Part]) -> Fraction {
+  var sum = fraction(0, 1)
   for part in parts {
     weight = fraction(part.weight.numerator, part.weight.denominator)
-    unaugmented = unaugmented.plus(of_points(part.score).times(scale(part)).times(weight))
+    sum = sum.plus(of_points(part.score).times(scale(part)).times(weight))
   }
 
+  sum
+}
+
+fn expect_rating(parts: [Part], preference: Points, rules: Rules) {
+  unaugmented = weighted_sum(parts)
   passed = not unaugmented.is_below(of_points(rules.passing_mark))
   var total = unaugmented
   if passed { total = total.plus(of_points(preference)) }
@@ -72,9 +77,12 @@ fn full_marks(part: Part) -> Points? {
   if part.marked is :out_of(total) { Points.units(total * 1_000_000) } else { none }
 }
 
+fn maximum_of(part: Part, rules: Rules) -> Points {
+  [part.maximum, full_marks(part)].filter_map(limit => limit).min() else rules.ceiling
+}
+
 fn is_over(part: Part, rules: Rules) -> Bool {
-  limits = [part.maximum, full_marks(part)].filter_map(limit => limit)
-  of_points(limits.min() else rules.ceiling).is_below(of_points(part.score))
+  of_points(maximum_of(part, rules)).is_below(of_points(part.score))
 }
 
 // Only the weight of a part that states no total is taken as it's written.
@@ -111,6 +119,17 @@ fn expect_model(parts: [Part], preference: Points, drawn: Rules) {
   if rules.ceiling < 100 and parts.any(part => full_marks(part) is not none) {
     expect ratings.rate(parts, preference, rules) fails :ceiling_below_full_marks
     rules.ceiling = 100
+  }
+
+  highest = weighted_sum(parts.map(part => Part { ..part, score: maximum_of(part, rules) }))
+  if highest.is_below(of_points(rules.passing_mark)) {
+    expect ratings.rate(parts, preference, rules) fails :mark_out_of_reach
+
+    // The last mark that's within reach, and the first that isn't.
+    millionths = highest.rounded(Rounding { places: 6, mode: :down }).numerator
+    rules.passing_mark = Points.units(millionths.to_int() else panic("it's below the mark"))
+    just_above = Rules { ..rules, passing_mark: rules.passing_mark + 0.000001 }
+    expect ratings.rate(parts.reversed(), preference, just_above) fails :mark_out_of_reach
   }
 
   if parts.any(part => is_over(part, rules)) {

@@ -24,7 +24,8 @@
 18. Only my share of the total counts: 30 out of 40 never gives me a different rating from 60 out of 80.
 19. In an exam that states no total, nothing is scaled, and no refusal that's about totals is given.
 20. No rating is ever given from preference points above the stated limit or the ceiling, and a limit that couldn't be read never passes for none.
-21. Each of README.md's examples can be released from a separate project.
+21. No rating or list is ever given for an exam that nobody could pass.
+22. Each of README.md's examples can be released from a separate project.
 
 ## Other rules
 The owner has settled these:
@@ -37,8 +38,8 @@ The owner has settled these:
 - A part's maximum is the one that it states, above or below the ceiling, or else the ceiling. If the part states a total, it's the lower of that and any maximum that it states, in its own marks. It applies even where the part's weight is 0.
 - A total is a whole number from 1 to 1,000,000.
 - Full marks count as 100, whatever the ceiling is. So an exam that states any total is refused if its ceiling is below 100.
-- A score may equal its maximum, preference points their limit, and a mark may equal the ceiling.
-- If several refusals apply, the ceiling's comes first, then the denominators', the weights' sum, the mark's, the one for a ceiling below 100, the score's and the preference points'.
+- A score may equal its maximum, preference points their limit, and a mark the ceiling or the highest unaugmented rating that anyone could get.
+- If several refusals apply, the ceiling's comes first, then the denominators', the weights' sum, the mark's, the one for a ceiling below 100, the one for a mark that's out of reach, the score's and the preference points'.
 - The preference tie-break goes by the points that a candidate is entitled to, even if they don't fit under the ceiling.
 - Within a rank, among those who failed, and in a refusal, candidates come in order of identifier. Identifiers are compared exactly, by character code, so B10 comes before B9.
 - A certificate never splits a tie, so it may have more names than were asked for.

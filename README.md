@@ -46,6 +46,8 @@ demo/main.stet rates seven candidates, some of them at the mark and the ceiling,
 
 **State a `preference_limit`.** With only the ceiling as a limit, 50 typed for 5.0 is accepted. A slip that stays within the limit, such as 10 for 1.0, isn't noticed.
 
+**Check the mark and the totals yourself.** An exam that nobody could pass is refused. But a mark that's too low, such as 56 for 70% of 80, isn't noticed, and nor is a missing total that leaves the mark within reach.
+
 `rate` fails with a `Problem` in these cases. If several apply, it gives the first.
 
 | Problem | Why |
@@ -56,6 +58,7 @@ demo/main.stet rates seven candidates, some of them at the mark and the ceiling,
 | `:totals_too_varied` | Some part states a total, and what the parts' marks are worth has no common denominator below 2^63, so a rating might not fit in an `ExactPoints`. See below. |
 | `:mark_above_ceiling` | The passing mark is above the ceiling, as with 700 typed for 70.0. |
 | `:ceiling_below_full_marks` | Some part states a total, and the ceiling is below 100. |
+| `:mark_out_of_reach` | Nobody could pass: a candidate with every score at its part's maximum would fail, as when totals of 80 and 25 are stated as maximums. |
 | `:score_above_maximum` | A score is above its part's maximum or total, as with 650 typed for 65.0, even if that part's weight is 0. |
 | `:preference_above_limit` | The preference points are above the stated limit or the ceiling, even if the candidate fails. |
 
@@ -128,7 +131,7 @@ Within a rank, among those who failed and in a refusal, candidates are in order 
 
 | ListProblem | Why |
 |-|-|
-| `:exam(problem)` | `rate` would refuse the ceiling, the denominators, the weights, the totals or the mark. This applies even with no candidates. |
+| `:exam(problem)` | `rate` would refuse the ceiling, the denominators, the weights, the totals or the mark, including a mark that's out of reach. This applies even with no candidates. |
 | `:no_such_part` | A tie-break picks a part that the exam doesn't have. |
 | `:candidates_at_fault(faults)` | Each `Fault` has an `id` and the first `reason` that applies to it: `:repeated_id`, `:wrong_number_of_scores`, `:score_above_maximum` or `:preference_above_limit`. Every identifier that's at fault is named once. |
 
@@ -147,6 +150,7 @@ For all inputs, assuming the claims of Stet's standard library, and that time an
 - `rate` fails in just the cases above, in that order, and never panics.
 - No rating is ever given from a score above its part's maximum or total, or against a mark above the ceiling.
 - No rating or list is ever given from preference points above the stated limit or the ceiling.
+- No rating or list is ever given for an exam in which the highest scores that are accepted would fail. An exam is refused as `:mark_out_of_reach` only if no scores that are accepted would meet the mark.
 - The unaugmented rating can be above the ceiling only through extra credit, in a part that has no total and a maximum above the ceiling.
 - A candidate passes if their unaugmented rating reaches the ceiling. A final rating that's only rounded up to the ceiling isn't enough.
 - An exam that states no total is rated from its scores as they are, and is never refused for a reason that's about totals.
@@ -156,7 +160,7 @@ For all inputs, assuming the claims of Stet's standard library, and that time an
 - Listing the parts in another order gives the same rating, or the same refusal.
 - Writing a weight another way, as 30/100 for 3/10, gives the same rating, unless the exam is then refused as `:denominator_too_large` or `:totals_too_varied`.
 - Only the share of a total counts: 30 out of 40 never gives a different rating from 60 out of 80, or from 75 in a part with no total. But one exam may be refused where the other isn't, for a reason in the table of problems.
-- Stating, changing or dropping a maximum never changes a rating, so long as each score is still within its own.
+- Stating, changing or dropping a maximum never changes a rating, so long as each score is still within its own. But if nobody could then pass, a candidate who failed is refused instead.
 - Up to the limit, preference points never change who passes, and having more never lowers a final rating.
 - Raising scores up to their maximums, with all else the same, never costs a pass or lowers a final rating.
 - The unaugmented rating is between the lowest score and the highest, taking each as a percentage if its part has a total. Whoever meets the mark in every part passes, and whoever misses it in every part fails.

@@ -31,9 +31,14 @@ pub data Part {
   marked: Marking = :in_points,
 }
 
+internal fn Part.highest_score(self, ceiling: Points) -> Points {
+  :out_of(total) = @marked else return @maximum else ceiling
+  all_marks = Points.units(total * 1_000_000)
+  min(@maximum else all_marks, all_marks)
+}
+
 internal fn Part.is_above_maximum(self, ceiling: Points) -> Bool {
-  :out_of(total) = @marked else return @score > (@maximum else ceiling)
-  @score.units > total * 1_000_000 or (@maximum is some(stated) and @score > stated)
+  @score > @highest_score(ceiling)
 }
 
 // What one mark adds to the rating, as a numerator and a denominator. With a total it's in lowest
@@ -129,6 +134,11 @@ pub spec fn total_score(parts: [Part], common: Int) -> Int {
   parts.sum(part => part.score.units * part.mark_over(common))
 }
 
+// What `total_score` would be with every score at its part's maximum.
+pub spec fn highest_total(parts: [Part], common: Int, ceiling: Points) -> Int {
+  parts.sum(part => part.highest_score(ceiling).units * part.mark_over(common))
+}
+
 // Returns the denominator that the scores are added over. Weights that don't add up to 1 are
 // refused, since a part that was left out or listed twice would otherwise give a plausible but
 // wrong rating.
@@ -169,6 +179,27 @@ pub fn sum_denominator(parts: [Part]) -> Int fails Problem {
 
   // Some scores would give a rating that an ExactPoints can't hold, and it mustn't be rounded.
   marks_denominator(parts) else fail :totals_too_varied
+}
+
+// Whether a candidate with every score at its part's maximum would meet the mark.
+pub fn can_reach(parts: [Part], common: Int, mark: Points, ceiling: Points) -> Bool {
+  proved require suits_all(parts, common)
+  claim result == (highest_total(parts, common, ceiling) >= mark.units * common)
+
+  var needed = i128(mark.units) * common
+  for at, part in parts {
+    invariant needed == mark.units * common - highest_total(parts[..at], common, ceiling)
+    invariant needed <= mark.units * common
+
+    proof later_parts_only_add(parts, at, common, ceiling)
+    if needed <= 0 { return true }
+
+    proof highest_fits(part, common, ceiling)
+    (numerator, denominator) = part.mark_worth()
+    needed -= i128(common / Int(denominator)) * part.highest_score(ceiling).units * numerator
+  }
+
+  needed <= 0
 }
 
 // Returns the sum of what each score counts as times its weight, unless a score is above its

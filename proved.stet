@@ -1,7 +1,7 @@
 // Laws that compare two ratings or lists, and harms that must never happen.
 // This file is only for proofs.
 
-part proofs/improving, proofs/laws, proofs/reordering
+part proofs/improving, proofs/laws, proofs/reaching, proofs/reordering
 
 must be proved
 
@@ -33,6 +33,7 @@ pub proof fn a_valid_exam_is_rated(
   require 0 <= share <= whole, 1 <= whole <= Int.max_value()
   require 0 <= places <= 6, ceiling % pow10(6 - places) == 0, mark <= ceiling
   require scores.0 <= ceiling, scores.1 <= maximum
+  require mark * whole <= ceiling * share + maximum * (whole - share)
   require preference <= ceiling, if limit is some(most) { preference <= most <= Int.max_value() }
 
   spec exam = [
@@ -54,6 +55,9 @@ pub proof fn a_valid_exam_is_rated(
   claim rate(exam, Points.units(preference), rules) returns _
 
   prove parts.is_common_denominator(exam, whole)
+  prove parts.common_denominator(exam) == whole
+  prove parts.highest_total(exam, whole, rules.ceiling)
+    == ceiling * share + maximum * (whole - share)
 }
 
 // The same goes for parts that state totals, at least while those and the weights' denominator have
@@ -74,7 +78,7 @@ pub proof fn a_valid_exam_with_totals_is_rated(
   require 1 <= whole <= Int.max_value(),
     whole * totals[0] * totals[1] * totals[2] <= Int.max_value()
   require rules.ceiling.units % rules.rounding.step() == 0
-  require rules.passing_mark <= rules.ceiling, rules.ceiling >= 100
+  require rules.passing_mark <= 100 <= rules.ceiling
   require ratings.is_within_limit(preference, rules)
 
   spec exam = [
@@ -104,6 +108,11 @@ pub proof fn a_valid_exam_with_totals_is_rated(
   a_multiple_suits(exam[1], totals[0] * totals[2], product)
   a_multiple_suits(exam[2], totals[0] * totals[1], product)
   prove parts.suits_all(exam, product)
+  prove parts.sum_denominator(exam) returns _
+  if parts.sum_denominator(exam) returns common {
+    full_marks_are_highest(exam, common, rules.ceiling)
+    mul_monotonic(rules.passing_mark.units, 100_000_000, common)
+  }
 }
 
 // A total that's out of range is turned away, and any other is kept as it is.
@@ -168,6 +177,15 @@ pub proof fn a_rated_exam_can_be_passed(
 ) {
   require is_best_paper(best, exam, rules.ceiling)
   claim if rate(exam, preference, rules) returns _ { rate(best, 0, rules).passed }
+
+  parts.denominator_ignores_scores(exam, best)
+  if parts.sum_denominator(exam) returns common {
+    parts.highest_ignores_scores(exam, best, common, rules.ceiling)
+    best_total_is_highest(best, exam, common, rules.ceiling)
+    if rate(best, 0, rules) returns rating {
+      passing_goes_by_total(rating, parts.total_score(best, common), common, 0, rules)
+    }
+  }
 }
 
 // Nor is a list made for such an exam, even if nobody sat it.
@@ -180,11 +198,13 @@ pub proof fn a_listed_exam_can_be_passed(
 ) {
   require is_best_paper(best, roster.blank_paper(exam), rules.ceiling)
   claim if make_list(exam, tie_breaks, candidates, rules) returns _ { rate(best, 0, rules).passed }
+
+  a_rated_exam_can_be_passed(roster.blank_paper(exam), best, 0, rules)
 }
 
 // Whether `best` is a result of the same exam, in which each score is the highest that's accepted.
 pub spec fn is_best_paper(best: [Part], exam: [Part], ceiling: Points) -> Bool {
-  is_same_but_for_scores(best, exam)
+  parts.is_same_but_for_scores(best, exam)
     and ratings.are_within_maximums(best, ceiling)
     and every part in best {
       every score: Points {
@@ -194,8 +214,24 @@ pub spec fn is_best_paper(best: [Part], exam: [Part], ceiling: Points) -> Bool {
     }
 }
 
-pub spec fn is_same_but_for_scores(a: [Part], b: [Part]) -> Bool {
-  a.size == b.size and every at in 0..a.size { a[at] == Part { ..b[at], score: a[at].score } }
+// An exam is only refused as one that nobody could pass if all scores that it accepts fall short.
+pub proof fn a_passable_exam_is_in_reach(
+  exam: [Part],
+  other: [Part],
+  preference: Points,
+  rules: Rules,
+) {
+  require parts.is_same_but_for_scores(exam, other),
+    ratings.are_within_maximums(other, rules.ceiling)
+  claim if rate(exam, preference, rules) fails :mark_out_of_reach {
+    parts.sum_denominator(exam) returns common
+      and parts.total_score(other, common) < rules.passing_mark.units * common
+  }
+
+  if parts.sum_denominator(exam) returns common {
+    parts.highest_ignores_scores(exam, other, common, rules.ceiling)
+    total_is_within_highest(other, common, rules.ceiling)
+  }
 }
 
 // Nobody fails whose rating reaches the ceiling before any points are added.
@@ -221,12 +257,17 @@ pub proof fn only_extra_credit_tops_the_ceiling(exam: [Part], preference: Points
 }
 
 // Stating, changing or dropping a maximum gives the same rating, so long as it admits the score.
+// Someone who failed may be refused instead, if now nobody could pass.
 pub proof fn a_maximum_is_only_a_limit(a: [Part], b: [Part], preference: Points, rules: Rules) {
   require a.size == b.size, ratings.are_within_maximums(b, rules.ceiling)
   require every at in 0..a.size { a[at] == Part { ..b[at], maximum: a[at].maximum } }
-  claim if rate(a, preference, rules) returns rating { rate(b, preference, rules) == rating }
+  claim if rate(a, preference, rules) returns rating {
+    (not rating.passed and rate(b, preference, rules) fails :mark_out_of_reach)
+      or rate(b, preference, rules) == rating
+  }
 
   parts.denominator_ignores_scores(a, b)
+  a_pass_keeps_the_mark_in_reach(a, b, preference, rules)
   ratings_agree(a, b, preference, rules)
 }
 
@@ -237,6 +278,10 @@ pub proof fn order_is_ignored(a: [Part], b: [Part], preference: Points, rules: R
   claim if rate(a, preference, rules) fails refusal { rate(b, preference, rules) fails refusal }
 
   sum_ignores_order(a, b)
+  if parts.sum_denominator(a) returns common {
+    permutation_sum(a, b, part => part.highest_score(rules.ceiling).units * part.mark_over(common))
+  }
+
   if rate(a, preference, rules) returns rating
       and rate(b, preference, rules) returns other
       and parts.sum_denominator(a) returns common {
@@ -260,6 +305,10 @@ pub proof fn spelling_is_ignored(a: [Part], b: [Part], preference: Points, rules
   if parts.common_denominator(a) is some(common_a)
       and parts.common_denominator(b) is some(common_b) {
     weights_ignore_spelling(a, b, common_a, common_b)
+  }
+
+  if parts.sum_denominator(a) returns common_a and parts.sum_denominator(b) returns common_b {
+    reach_ignores_spelling(a, b, common_a, common_b, rules)
   }
 }
 
@@ -302,6 +351,9 @@ pub proof fn no_total_changes_nothing(exam: [Part], preference: Points, rules: R
       rate(exam, preference, rules) fails :weights_above_one
     } else if rules.passing_mark > rules.ceiling {
       rate(exam, preference, rules) fails :mark_above_ceiling
+    } else if exam.sum(part => (part.maximum else rules.ceiling).units * part.weight.over(common))
+        < rules.passing_mark.units * common {
+      rate(exam, preference, rules) fails :mark_out_of_reach
     } else if any part in exam { part.score > (part.maximum else rules.ceiling) } {
       rate(exam, preference, rules) fails :score_above_maximum
     } else if not ratings.is_within_limit(preference, rules) {
@@ -322,6 +374,11 @@ pub proof fn no_total_changes_nothing(exam: [Part], preference: Points, rules: R
       exam,
       part => part.score.units * part.mark_over(common),
       part => part.score.units * part.weight.over(common),
+    )
+    sum_same(
+      exam,
+      part => part.highest_score(rules.ceiling).units * part.mark_over(common),
+      part => (part.maximum else rules.ceiling).units * part.weight.over(common),
     )
   }
 }
@@ -407,11 +464,21 @@ pub proof fn better_scores_never_hurt(
 ) {
   require is_no_better(worse, better), ratings.are_within_maximums(better, rules.ceiling)
   claim if rate(worse, preference, rules) returns lower {
-    lower.augmented <= rate(better, preference, rules).augmented
-      and (not lower.passed or rate(better, preference, rules).passed)
+    if rate(better, preference, rules) fails :mark_out_of_reach {
+      // It takes a change of maximum as well, and doesn't cost a pass.
+      not parts.is_same_but_for_scores(worse, better) and not lower.passed
+    } else {
+      lower.augmented <= rate(better, preference, rules).augmented
+        and (not lower.passed or rate(better, preference, rules).passed)
+    }
   }
 
   parts.denominator_ignores_scores(worse, better)
+  a_pass_keeps_the_mark_in_reach(worse, better, preference, rules)
+  if parts.is_same_but_for_scores(worse, better) and parts.sum_denominator(worse) returns common {
+    parts.highest_ignores_scores(worse, better, common, rules.ceiling)
+  }
+
   sum_keeps_order(worse, better, preference, preference, rules)
   if rate(worse, preference, rules) returns lower
       and rate(better, preference, rules) returns higher {

@@ -63,6 +63,9 @@ pub fn rate(parts: [Part], preference: Points, rules: Rules) -> Rating fails Pro
     fails :mark_above_ceiling
   } else if rules.ceiling < 100 and any part in parts { part.marked is :out_of(_) } {
     fails :ceiling_below_full_marks
+  } else if exam.sum_denominator(parts) returns common
+      and exam.highest_total(parts, common, rules.ceiling) < rules.passing_mark.units * common {
+    fails :mark_out_of_reach
   } else if not are_within_maximums(parts, rules.ceiling) {
     fails :score_above_maximum
   } else if not is_within_limit(preference, rules) {
@@ -89,6 +92,11 @@ pub fn rate(parts: [Part], preference: Points, rules: Rules) -> Rating fails Pro
   // With a ceiling of 10, a tenth of the marks would be enough to reach it.
   if rules.ceiling < Points(exam.full_marks) and parts.any(part => part.marked is :out_of(_)) {
     fail :ceiling_below_full_marks
+  }
+
+  // With totals given as maximums, or a mark on another scale, everyone would fail.
+  if not exam.can_reach(parts, common, rules.passing_mark, rules.ceiling) {
+    fail :mark_out_of_reach
   }
 
   unaugmented = exam.weighted_sum(parts, common, rules.ceiling)

@@ -199,7 +199,8 @@ test "a maximum of 0 is a limit like any other" {
 
 test "a maximum doesn't scale the score" {
   part = Part { score: 18, weight: Weight(1, 1), maximum: 20 }
-  expect summary(rate([part], 5, usual)) == "18 failed, +0, 18"
+  expect summary(rate([part], 5, Rules { ..usual, passing_mark: 20 })) == "18 failed, +0, 18"
+  expect rate([part], 5, usual) fails :mark_out_of_reach
 }
 
 test "denominators are refused as they're written, even if they would reduce" {

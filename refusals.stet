@@ -4,7 +4,7 @@ import json
 import ./problem { Problem }
 
 pub type ListProblem =
-  // The rules, the weights or the totals are wrong, whoever the candidates are.
+  // The rules, the weights, the maximums or the totals are wrong, whoever the candidates are.
   | exam(Problem)
   | no_such_part
   // Each identifier that's at fault is here once, in order.

@@ -94,8 +94,8 @@ pub spec fn are_the_faults(
     }
 }
 
-// Refuses rules, weights or totals that `rate` would. Neither a score nor preference points can
-// be too high at 0, so whatever is wrong with a blank paper is wrong with the exam.
+// Refuses rules, weights, maximums or totals that `rate` would. Neither a score nor preference
+// points can be too high at 0, so whatever is wrong with a blank paper is wrong with the exam.
 pub fn check_exam(exam: [ExamPart], rules: Rules) fails ListProblem {
   claim if ratings.rate(blank_paper(exam), 0, rules) fails problem {
     fails :exam(given)

@@ -75,7 +75,8 @@ test "an exam is refused as a rating is, and in the same order" {
   expect check_exam(exam[..2], rules) fails :exam(:weights_above_one)
   expect check_exam([], rules) fails :exam(:weights_below_one)
   expect check_exam([whole], rules) fails :exam(:mark_above_ceiling)
-  expect check_exam([whole], usual) succeeds
+  expect check_exam([whole], usual) fails :exam(:mark_out_of_reach)
+  expect check_exam([whole], Rules { ..usual, passing_mark: 0 }) succeeds
 }
 
 test "a refusal's words show an identifier that's blank, or has a line break" {

@@ -134,6 +134,25 @@ proof fn sum_fits(parts: [Part], at: Int, common: Int, ceiling: Points) {
   }
 }
 
+proof fn highest_fits(part: Part, common: Int, ceiling: Points) {
+  require common >= 1, part.suits(common)
+  claim 0 <= part.highest_score(ceiling).units * part.mark_over(common) <= Int.max_value() * common
+
+  mark_is_a_percentage(part, common)
+  prove part.mark_over(common) * part.out_of() <= 100 * common
+}
+
+proof fn later_parts_only_add(parts: [Part], count: Int, common: Int, ceiling: Points) {
+  require 0 <= count <= parts.size, suits_all(parts, common)
+  decreases parts.size
+  claim highest_total(parts[..count], common, ceiling) <= highest_total(parts, common, ceiling)
+
+  if count < parts.size {
+    later_parts_only_add(parts[..parts.size - 1], count, common, ceiling)
+    highest_fits(parts[parts.size - 1], common, ceiling)
+  }
+}
+
 // Whether the parts have the same weights and totals.
 pub spec fn are_set_alike(a: [Part], b: [Part]) -> Bool {
   a.size == b.size and every at in 0..a.size {
@@ -166,4 +185,14 @@ proof fn weights_agree(a: [Part], b: [Part]) {
 
   if common_denominator(a) is some(common) { prove is_common_denominator(b, common) }
   if common_denominator(b) is some(common) { prove is_common_denominator(a, common) }
+}
+
+// Whether the parts have the same weights, totals and maximums.
+pub spec fn is_same_but_for_scores(a: [Part], b: [Part]) -> Bool {
+  are_set_alike(a, b) and every at in 0..a.size { a[at].maximum == b[at].maximum }
+}
+
+pub proof fn highest_ignores_scores(a: [Part], b: [Part], common: Int, ceiling: Points) {
+  require common >= 1, is_same_but_for_scores(a, b)
+  claim highest_total(a, common, ceiling) == highest_total(b, common, ceiling)
 }

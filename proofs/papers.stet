@@ -9,13 +9,17 @@ proof fn scores_decide_no_other_refusal(
   rules: Rules,
 ) {
   require blank.size <= Size.max_items()
-  require parts.are_set_alike(blank, scored), ratings.are_within_maximums(scored, rules.ceiling)
+  require parts.is_same_but_for_scores(blank, scored),
+    ratings.are_within_maximums(scored, rules.ceiling)
   require ratings.is_within_limit(preference, rules)
   claim if ratings.rate(blank, 0, rules) returns _ {
     ratings.rate(scored, preference, rules) returns _
   }
 
   parts.denominator_ignores_scores(blank, scored)
+  if parts.sum_denominator(blank) returns common {
+    parts.highest_ignores_scores(blank, scored, common, rules.ceiling)
+  }
 }
 
 proof fn an_id_has_one_reason(exam: [ExamPart], candidates: [Candidate], rules: Rules) {

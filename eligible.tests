@@ -247,3 +247,12 @@ test "a certificate's refusal says what was wrong" {
   expect certificate_refusal(3, ["i", "I ", ""])
     == `given as unavailable, but not on the list: "", "I ", "i"`
 }
+
+test "a refusal gives the codes of an identifier's characters past U+007E" {
+  expect certificate_refusal(3, ["\u{feff}A"]).ends_with("\"\u{feff}A\" (with U+FEFF)")
+  expect certificate_refusal(3, ["A\u{a0}\u{1f600}"]).ends_with(`" (with U+00A0 U+1F600)`)
+  expect certificate_refusal(3, ["Q"]).ends_with(`"Q"`)
+  expect certificate_refusal(3, ["~", "A\u{7f}"]).ends_with(`" (with U+007F), "~"`)
+  expect refusal([], [sat("Jos\u{e9}", [80])], usual)
+    == "candidate \"Jos\u{e9}\" (with U+00E9): the number of scores isn't the number of parts"
+}

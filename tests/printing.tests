@@ -1,5 +1,7 @@
 // What a candidate is shown. A rating that's right but misprinted is appealed like a wrong one.
 
+import eligible { Candidate, ExamPart }
+import json
 import ratings { ExactPoints, Part, Points, Problem, Rounding, Rules, Total, Weight, read_points }
 
 fn places_in(printed: Str) -> Int { (printed.cut('.').1 else "").size }
@@ -102,4 +104,54 @@ test "a refusal that comes of a total says what was wrong" {
 
 test "no two problems have the same words" {
   expect Set.of(Problem.all.map(problem => "{problem}")).size == Problem.all.size
+}
+
+// The words of each refusal that can name this identifier.
+fn refusals_naming(id: Str) -> List<Text> {
+  exam = [ExamPart { weight: Weight(1, 1) }]
+  one = Candidate { id, preference: 0, scores: [80] }
+  at_fault: List<List<Candidate>> = [
+    [one, one],
+    [Candidate { ..one, scores: [] }],
+    [Candidate { ..one, scores: [800] }],
+    [Candidate { ..one, preference: 500 }],
+  ]
+
+  var words = List<Text>()
+  for candidates in at_fault {
+    _ = eligible.make_list(exam, [], candidates, usual) catch problem { words.push("{problem}") }
+  }
+
+  _ = eligible.make_list(exam, [], [], usual).certify(1, [id]) catch problem {
+    words.push("{problem}")
+  }
+
+  words
+}
+
+// Reads the codes that follow an identifier back into its characters.
+fn characters_after(quoted: Str, words: Str) -> List<Char> {
+  rest = words.cut_text(quoted).1 else panic("the words have to quote the identifier")
+  if rest.is_empty() or rest.starts_with(": ") { return [] }
+
+  codes = rest.strip_prefix(" (with ") else panic("only codes may follow it")
+  codes.cut(')').0.split(' ').map(code => {
+    digits = code.strip_prefix("U+") else panic("a code begins with U+")
+    expect digits == digits.upper_ascii() and digits.size >= 4
+    expect digits.size == 4 or not digits.starts_with("0")
+    Char.of(u32(digits.parse_digits(16) else panic("it's in hex"))) else panic("it's a character")
+  })
+}
+
+test "whatever an identifier has past U+007E can be read from any refusal that names it" (
+  characters: List<Char>,
+) {
+  var id = ""
+  for character in characters { id.push_char(character) }
+
+  all_words = refusals_naming(id)
+  expect all_words.size == 5
+  for words in all_words {
+    expect characters_after(json.quote(id), words) == characters.filter(one => Int(one) > 0x7e)
+  }
 }

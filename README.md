@@ -127,7 +127,7 @@ Within a rank, among those who failed and in a refusal, candidates are in order 
 
 `list.certify(number, unavailable)` gives each available candidate who has fewer than `number` available candidates ranked above them, with their order, rank and rating from the list. So it may give more names than were asked for, or fewer if the list runs out. The list doesn't change, so pass everyone who has been hired or has declined each time.
 
-`make_list` fails with a `ListProblem`, and `certify` with a `CertificateProblem`. Each gives the first that applies, and prints as words that say what's wrong.
+`make_list` fails with a `ListProblem`, and `certify` with a `CertificateProblem`. Each gives the first that applies, and prints as words that say what's wrong. Those quote an identifier, and follow it with the code of each character that it has past U+007E, as in `"José" (with U+00E9)`. That shows up a character that can't be seen, such as the byte-order mark that a spreadsheet's export can put before its first identifier.
 
 | ListProblem | Why |
 |-|-|
@@ -189,7 +189,7 @@ For all inputs, assuming the claims of Stet's standard library, and that time an
 - A preference limit that couldn't be read doesn't build, or is refused if it's in JSON.
 - The words of each `Problem` are tested against the mistake that causes it.
 - `rate` is compared with a model in fractions of any size, and is run on an exam of ten million parts, with and without totals, and with and without a slip in the last. Its speed isn't proved.
-- Lists, certificates and their refusals are compared with a model that ranks by counting, and the words of each refusal are tested. A list from scores out of totals is compared with the list from their percentages.
+- Lists, certificates and their refusals are compared with a model that ranks by counting, and the words of each refusal are tested. The codes after an identifier are read back, for generated identifiers. A list from scores out of totals is compared with the list from their percentages.
 - Lists of 100,000 are made and certified from, with all tied and with none, and have to take under 10 seconds. Each takes about a tenth of a second.
 - Each example above is released and run from a separate project, and so is a program that relies on the claims of each public function. The demo's output is tested.
 

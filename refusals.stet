@@ -33,9 +33,8 @@ pub ListProblem is Shown {
   }
 }
 
-// An identifier is any text, so without quotes a blank one, or a stray space, couldn't be seen.
 pub Fault is Shown {
-  fn text(self) -> Text { "candidate {json.quote(@id)}: {@reason}" }
+  fn text(self) -> Text { "candidate {show_id(@id)}: {@reason}" }
 }
 
 pub Reason is Shown {
@@ -54,9 +53,19 @@ pub CertificateProblem is Shown {
     match self {
       :number_below_one => "the number of names is below 1"
       :not_on_list(ids) => {
-        quoted = ids.map(id => json.quote(id)).join(", ")
-        "given as unavailable, but not on the list: {quoted}"
+        shown = ids.map(id => show_id(id)).join(", ")
+        "given as unavailable, but not on the list: {shown}"
       }
     }
   }
+}
+
+// An identifier is any text. Without quotes, a blank one or a stray space couldn't be seen, and
+// without the codes, nor could a byte-order mark or a letter that looks like another.
+fn show_id(id: Str) -> Text {
+  unusual = id.chars.filter(character => character > '~')
+  if unusual.is_empty() { return json.quote(id) }
+
+  codes = unusual.map(character => "U+{Int(character).hex(4).upper_ascii()}").join(" ")
+  "{json.quote(id)} (with {codes})"
 }

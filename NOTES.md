@@ -1,7 +1,7 @@
 # Notes
 
 ## Open questions
-- **May an exam be refused because its totals have too little in common?** The ticket for totals gives no such limit. But an unaugmented rating is exact (rule 1), and an `ExactPoints` holds its divisor in an Int. Four equal parts out of 999,983, 999,979, 999,961 and 999,959 would need about 10^24, and equal parts out of each total from 1 to 47 need too much as well. For now such an exam is refused, whatever the scores are, since going by the scores would break rules 7 and 16. To rate it, `ExactPoints`' public `remainder` and `divisor` would have to become big integers, which would break the callers who read them.
+None.
 
 ## Rules that must always hold
 1. My unaugmented rating is exactly the sum of my scores times their weights, with nothing rounded. A score in a part that states a total counts as its percentage of that total.
@@ -39,10 +39,13 @@ The owner has settled these:
 - A total is a whole number from 1 to 1,000,000.
 - Full marks count as 100, whatever the ceiling is. So an exam that states any total is refused if its ceiling is below 100.
 - A score may equal its maximum, preference points their limit, and a mark the ceiling or the highest unaugmented rating that anyone could get.
+- An exam whose totals are too varied is refused, whatever the scores are.
 - If several refusals apply, the ceiling's comes first, then the denominators', the weights' sum, the mark's, the one for a ceiling below 100, the one for a mark that's out of reach, the score's and the preference points'.
 - The preference tie-break goes by the points that a candidate is entitled to, even if they don't fit under the ceiling.
-- Within a rank, among those who failed, and in a refusal, candidates come in order of identifier. Identifiers are compared exactly, by character code, so B10 comes before B9.
+- Within a rank, among those who failed, and in a refusal, candidates come in order of identifier, by character code, so B10 comes before B9.
+- Identifiers are compared exactly, spaces included. Case and how an accent is encoded count too, so "a", "A" and "A " are three candidates.
 - A certificate never splits a tie, so it may have more names than were asked for.
+- A list can't be saved. An office keeps what it was made from.
 
 These follow from how the package is built:
 - An unaugmented rating that extra credit takes above the ceiling is reported as it is. The final rating is the ceiling, and no points are applied.
@@ -50,5 +53,5 @@ These follow from how the package is built:
 - A part may have a weight of 0. If it states a total, the ceiling still has to be at least 100.
 - The refusal for totals that have too little in common comes after the weights' sum, and before the mark's. It goes by what a mark is worth in each part that states a total, which is the weight times 100 over the total, in lowest terms.
 - `read_points` takes a sign, an exponent of up to three digits, a point at either end and zeros past the sixth place, as in "+5", "1e2", ".5" and "87.2500000". It refuses anything else, including a comma or a space, so "87,5" is never read as 87 or 875.
-- Any text is an identifier, even an empty one. Case, spaces and how an accent is encoded all count, so "a", "A" and "A " are three candidates.
+- Any text is an identifier, even an empty one.
 - A tie-break may be stated twice, which changes nothing, and may pick a part whose weight is 0.

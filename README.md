@@ -83,7 +83,7 @@ Give the scores just as they were marked. Each counts as its exact percentage of
 
 The total is the part's maximum, in place of the ceiling. If the part states a `maximum` too, that's in its own marks, and the lower of the two applies.
 
-A mark is worth its part's weight times 100 over the total, in lowest terms, or the weight as it's written if there's no total. It takes large totals with nothing in common, many different ones or a huge weight denominator for these fractions to be refused as `:totals_too_varied`. Three parts at a third each never are, whatever their totals, but four equal parts out of 999,983, 999,979, 999,961 and 999,959 are. The scores make no difference to this.
+A mark is worth its part's weight times 100 over the total, in lowest terms, or the weight as it's written if there's no total. These fractions are refused as `:totals_too_varied` if they have too little in common. Three parts at a third each never are, whatever their totals, but four equal parts out of 999,983, 999,979, 999,961 and 999,959 are. **Twelve parts with ordinary totals can be enough,** such as equal parts out of 23, 29, 31, 37, 41, 43, 47, 53, 59, 61, 67 and 71. The scores make no difference to this, so making a list with no candidates finds it before the exam is sat.
 
 ## Lists and certificates
 ```stet
@@ -123,9 +123,11 @@ Everyone gets the rating that `rate` gives them alone. `list.ranked` has those w
 | `:unaugmented` | A higher exact unaugmented rating, however small the difference. |
 | `:score(0)` | A higher score in the part at that index. **The first part is 0.** |
 
-Within a rank, among those who failed and in a refusal, candidates are in order of identifier. Identifiers are compared exactly, by character code, so B10 comes before B9.
+Within a rank, among those who failed and in a refusal, candidates are in order of identifier. Identifiers are compared exactly, by character code, so B10 comes before B9, and "A" and "A " are two candidates.
 
 `list.certify(number, unavailable)` gives each available candidate who has fewer than `number` available candidates ranked above them, with their order, rank and rating from the list. So it may give more names than were asked for, or fewer if the list runs out. The list doesn't change, so pass everyone who has been hired or has declined each time.
+
+A list can't be saved. Keep the exam, tie-breaks, candidates and rules that it was made from, and make it again to certify later.
 
 `make_list` fails with a `ListProblem`, and `certify` with a `CertificateProblem`. Each gives the first that applies, and prints as words that say what's wrong. Those quote an identifier, and follow it with the code of each character that it has past U+007E, as in `"José" (with U+00E9)`. That shows up a character that can't be seen, such as the byte-order mark that a spreadsheet's export can put before its first identifier.
 
@@ -139,6 +141,11 @@ Within a rank, among those who failed and in a refusal, candidates are in order 
 |-|-|
 | `:number_below_one` | The number of names is below 1. |
 | `:not_on_list(ids)` | These were given as unavailable, but failed or never sat the exam. Each is named once. |
+
+## What to watch for
+- **A maximum that couldn't be read passes for none.** `maximum: ratings.read_points("50,0")` builds, and means that the part states no maximum. Check the reading first, as in `maximum = ratings.read_points(text) else fail BadMaximum {}`.
+- **A total under the wrong name in stored data is dropped.** With `"total"` written for `"marked"`, `json.decode` reads a part that states no total. A maximum or a preference limit is dropped in the same way. Read stored data with `json.decode_strict`, which refuses a name that it doesn't know.
+- **A caller that says `must not panic` can't be released.** That line forbids every panic in all that the program calls, and doesn't go by this package's proofs that there's none. Write `must only panic explicitly` instead, or put `claim never panics` on your own functions that call the package.
 
 ## What's proved
 For all inputs, assuming the claims of Stet's standard library, and that time and memory don't run out:

@@ -106,6 +106,11 @@ test "totals are refused only if what their marks are worth needs too large a de
   expect sum_of(four + [scored(0, 1, 4)]) fails :weights_above_one
 }
 
+test "twelve parts with ordinary totals can be too varied" {
+  totals: List<Total> = [23, 29, 31, 37, 41, 43, 47, 53, 59, 61, 67, 71]
+  expect sum_of(totals.map(total => at_full_marks(total, 1, 12))) fails :totals_too_varied
+}
+
 test "totals with the largest denominators don't overflow" {
   most = Int.max_value()
   expect sum_of([at_full_marks(1, 1, most), at_full_marks(1, most - 1, most)])

@@ -1,5 +1,6 @@
 // What becomes of rules and exams that an office keeps as JSON.
 
+import eligible { ExamPart }
 import json { Json }
 import ratings { Rules }
 
@@ -20,4 +21,16 @@ test "stored rules may state a limit on preference points, or leave it out" {
 test "a stored limit that can't be read doesn't pass for none" {
   limit = each("null", `""`, `{}`, `{"at_most":null}`, `{"at_most":"10,0"}`, `{"at_most":-1}`)
   expect stored_rules(`,"preference_limit":` + limit) fails json.Error { .. }
+}
+
+data StoredPart { part: ExamPart }
+
+StoredPart is Json
+
+test "a total under the wrong name is dropped, unless it's read strictly" {
+  right = `{"part":{"weight":{"numerator":1,"denominator":1},"marked":{"out_of":80}}}`
+  wrong = right.replace("marked", "total")
+  expect json.decode_strict<StoredPart>(right).part.marked == :out_of(80)
+  expect json.decode<StoredPart>(wrong).part.marked == :in_points
+  expect json.decode_strict<StoredPart>(wrong) fails json.Error { .. }
 }

@@ -189,7 +189,6 @@ pub fn can_reach(parts: [Part], common: Int, mark: Points, ceiling: Points) -> B
   var needed = i128(mark.units) * common
   for at, part in parts {
     invariant needed == mark.units * common - highest_total(parts[..at], common, ceiling)
-    invariant needed <= mark.units * common
 
     proof later_parts_only_add(parts, at, common, ceiling)
     if needed <= 0 { return true }

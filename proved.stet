@@ -55,9 +55,6 @@ pub proof fn a_valid_exam_is_rated(
   claim rate(exam, Points.units(preference), rules) returns _
 
   prove parts.is_common_denominator(exam, whole)
-  prove parts.common_denominator(exam) == whole
-  prove parts.highest_total(exam, whole, rules.ceiling)
-    == ceiling * share + maximum * (whole - share)
 }
 
 // The same goes for parts that state totals, at least while those and the weights' denominator have
@@ -104,9 +101,6 @@ pub proof fn a_valid_exam_with_totals_is_rated(
   // The product is a multiple of each part's total times its weight's denominator.
   spec product = whole * totals[0] * totals[1] * totals[2]
   prove parts.is_common_denominator(exam, whole)
-  a_multiple_suits(exam[0], totals[1] * totals[2], product)
-  a_multiple_suits(exam[1], totals[0] * totals[2], product)
-  a_multiple_suits(exam[2], totals[0] * totals[1], product)
   prove parts.suits_all(exam, product)
   prove parts.sum_denominator(exam) returns _
   if parts.sum_denominator(exam) returns common {

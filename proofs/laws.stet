@@ -2,12 +2,6 @@
 
 part of proved
 
-proof fn a_multiple_suits(part: Part, times: Int, common: Int) {
-  require part.marked is :out_of(total) and common == times * total * part.weight.denominator
-  require times >= 1
-  claim part.suits(common)
-}
-
 proof fn sum_ignores_order(a: [Part], b: [Part]) {
   require is_permutation(a, b)
   claim if parts.sum_denominator(a) returns common {

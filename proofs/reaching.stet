@@ -26,17 +26,7 @@ proof fn best_total_is_highest(best: [Part], exam: [Part], common: Int, ceiling:
   require common >= 1, is_best_paper(best, exam, ceiling)
   claim parts.total_score(best, common) == parts.highest_total(best, common, ceiling)
 
-  prove every part in best {
-    ratings.is_within_maximum(part.highest_score(ceiling), part.maximum, part.marked, ceiling)
-  }
-
   prove every part in best { part.score == part.highest_score(ceiling) }
-
-  sum_same(
-    best,
-    part => part.score.units * part.mark_over(common),
-    part => part.highest_score(ceiling).units * part.mark_over(common),
-  )
 }
 
 proof fn a_pass_keeps_the_mark_in_reach(a: [Part], b: [Part], preference: Points, rules: Rules) {

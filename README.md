@@ -202,4 +202,4 @@ For all inputs, assuming the claims of Stet's standard library, and that time an
 
 The range of a `Weight`, a `Total`, a `Points` or a `places` that your own code builds is checked at run time, and one that's out of range panics.
 
-To check all of this, run `stet prove --thorough` and then `stet test --thorough --scripts`.
+To check all of this, run `stet prove --thorough` and then `stet test --thorough --scripts`. The program that relies on each function's claims is slow to release, so run `slow/caller.sh` as well if you change a claim or a proof.

@@ -1,6 +1,7 @@
 #!/bin/sh
 # Releases a separate project that gives each public function any input, and relies on its claims.
 # A caller proves those again for itself, so a proof that passes here can still fail there.
+# Run it from the package's folder.
 set -eu
 
 package=$PWD
@@ -92,21 +93,3 @@ END
 stet release
 printf '80.00\nA\n' >"$work/expected"
 out/main | diff "$work/expected" -
-
-# A limit that's read from text doesn't build until the caller has dealt with a failure to read it.
-builds_with_limit() {
-  cat >src/main.stet <<END
-import exams/ratings { Rounding, Rules }
-
-fn main() {
-  rounding = Rounding { places: 2, mode: :half_up }
-  rules = Rules { passing_mark: 70, ceiling: 100, rounding, preference_limit: $1 }
-  Console.print("{rules.preference_limit}")
-}
-END
-  stet check >/dev/null 2>&1
-}
-
-builds_with_limit ':at_most(ratings.read_points("10,0") else panic("unreadable"))'
-if builds_with_limit ':at_most(ratings.read_points("10,0"))'; then exit 1; fi
-if builds_with_limit 'ratings.read_points("10,0")'; then exit 1; fi

@@ -193,7 +193,7 @@ For all inputs, assuming the claims of Stet's standard library, and that time an
 ## What's only tested or checked
 - `read_points` is compared with a separate reader, on short texts, on long numbers, and on numbers with a stray character.
 - A printed rating reads back the same, at any number of places.
-- A preference limit that couldn't be read doesn't build, or is refused if it's in JSON.
+- Code that passes an unchecked reading as a preference limit doesn't build, and a limit in JSON that can't be read is refused.
 - The words of each `Problem` are tested against the mistake that causes it.
 - `rate` is compared with a model in fractions of any size, and is run on an exam of ten million parts, with and without totals, and with and without a slip in the last. Its speed isn't proved.
 - Lists, certificates and their refusals are compared with a model that ranks by counting, and the words of each refusal are tested. The codes after an identifier are read back, for generated identifiers. A list from scores out of totals is compared with the list from their percentages.

@@ -138,13 +138,11 @@ proof fn highest_fits(part: Part, common: Int, ceiling: Points) {
   require common >= 1, part.suits(common)
   claim 0 <= part.highest_score(ceiling).units * part.mark_over(common) <= Int.max_value() * common
 
-  mark_is_a_percentage(part, common)
   prove part.mark_over(common) * part.out_of() <= 100 * common
 
   // The highest score counts as no more than the largest Points.
   spec highest = part.highest_score(ceiling).units
   prove 0 <= 100 * highest <= Int.max_value() * part.out_of()
-  mul_monotonic(100 * highest, Int.max_value() * part.out_of(), part.mark_over(common))
 }
 
 proof fn later_parts_only_add(parts: [Part], count: Int, common: Int, ceiling: Points) {

@@ -256,3 +256,28 @@ test "a refusal gives the codes of an identifier's characters past U+007E" {
   expect refusal([], [sat("Jos\u{e9}", [80])], usual)
     == "candidate \"Jos\u{e9}\" (with U+00E9): the number of scores isn't the number of parts"
 }
+
+test "those who are held to the ceiling tie, unless a tie-break tells them apart" {
+  extra_credit = exam.map(part => ExamPart { ..part, maximum: 110 })
+  three = [sat("A", [105, 105]), sat("B", [102, 102], 5), sat("C", [95, 95], 10)]
+  list = make_list(extra_credit, [], three, usual)
+  expect list.ranked.all(entry => entry.rating.augmented == 100)
+  expect list.ranked.map(entry => "{entry.rating.points_applied}") == ["0", "0", "5"]
+  expect ranks(list.ranked) == "1 A, 1 B, 1 C"
+  expect list.certify(1, []) == list.ranked
+  expect ranks(make_list(extra_credit, [:unaugmented], three, usual).ranked) == "1 A, 2 B, 3 C"
+  expect ranks(make_list(extra_credit, [:preference], three, usual).ranked) == "1 C, 2 B, 3 A"
+}
+
+test "whoever failed is off the list, even with the same final rating as those on it" {
+  rules = Rules { ..usual, passing_mark: 69.5, rounding: Rounding { places: 0, mode: :down } }
+  three = [sat("A", [69.5, 69.5]), sat("B", [69.4, 69.4], 10), sat("C", [69.9, 69.9])]
+  list = make_list(exam, [], three, rules)
+  expect ranks(list.ranked) == "1 A, 1 C"
+  expect list.ranked.all(entry => entry.rating.augmented == 69)
+  expect list.failed.map(one => one.id) == ["B"] and list.failed[0].rating.augmented == 69
+  expect list.certify(1, []) == list.ranked
+
+  strangers: List<Text> = ["B"]
+  expect list.certify(1, ["B"]) fails CertificateProblem.not_on_list(strangers)
+}

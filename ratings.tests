@@ -376,3 +376,28 @@ test "extra credit counts toward reaching the mark, and a part with no weight do
   expect rate([low, extra_credit], 0, usual) succeeds
   expect rate([low, low, unweighted], 0, usual) fails :mark_out_of_reach
 }
+
+test "half to even goes by the exact rating with its points" {
+  rules = Rules { ..usual, rounding: Rounding { places: 2, mode: :half_even } }
+  expect rate(in_points(84.125, 84.125), 5, rules).augmented == 89.12
+  expect rate(in_points(84.125, 84.125), 5.01, rules).augmented == 89.14
+  expect rate(in_points(84.125, 84.125001), 5, rules).augmented == 89.13
+}
+
+test "totals that are too varied come after the weights' sum, and before every later problem" {
+  totals: List<Total> = [999_983, 999_979, 999_961, 999_959]
+  fourths =
+    totals.map(total => Part { score: 2_000_000, weight: Weight(1, 4), marked: :out_of(total) })
+  fifths = fourths.map(part => Part { ..part, weight: Weight(1, 5) })
+  rules = Rules { ..usual, passing_mark: 700, ceiling: 99 }
+  expect rate(fourths, 500, rules) fails :totals_too_varied
+  expect rate(fifths, 500, rules) fails :weights_below_one
+}
+
+test "a mark and a ceiling of 0 pass a blank paper, and accept nothing more" {
+  rules = Rules { ..usual, passing_mark: 0, ceiling: 0 }
+  rating = rate(in_points(0, 0), 0, rules)
+  expect rating.passed and rules.rounding.format(rating.augmented) == "0.00"
+  expect rate(in_points(0, 0), 0.000001, rules) fails :preference_above_limit
+  expect rate(in_points(0.000001, 0), 0, rules) fails :score_above_maximum
+}

@@ -47,6 +47,11 @@ test "the other spellings of a number have its value" {
   expect read_points(each("0", "-0", "0.", ".0")) == 0
 }
 
+test "an exponent has up to three digits" {
+  expect read_points("1e002") == 100
+  expect read_points("1e0002") is none
+}
+
 fn expect_model_from(start: Str, more: Int) {
   expect_model(start)
   if more == 0 { return }

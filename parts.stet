@@ -4,7 +4,6 @@ part proofs/marks, proofs/multiples
 
 import u128
 import ./exact { ExactPoints, Points }
-import ./problem { Problem }
 import ./proofs/euclid
 
 // A part's share of the rating, from 0 to 1. A third is `Weight(1, 3)`, and 30% `Weight(30, 100)`.
@@ -139,46 +138,30 @@ pub spec fn highest_total(parts: [Part], common: Int, ceiling: Points) -> Int {
   parts.sum(part => part.highest_score(ceiling).units * part.mark_over(common))
 }
 
-// Returns the denominator that the scores are added over. Weights that don't add up to 1 are
-// refused, since a part that was left out or listed twice would otherwise give a plausible but
-// wrong rating.
-pub fn sum_denominator(parts: [Part]) -> Int fails Problem {
-  claim if common_denominator(parts) is some(common) {
-    if total_weight(parts, common) < common {
-      fails :weights_below_one
-    } else if total_weight(parts, common) > common {
-      fails :weights_above_one
-    } else if every part in parts { part.marked is :in_points } {
-      succeeds and result == common
-    } else if marks_denominator(parts) is some(least) {
-      succeeds and result == least
-    } else {
-      fails :totals_too_varied
-    }
+// Returns the sum of the weights as a numerator over `whole`, or none if it's above 1. To save a
+// pass over the parts, it also returns whether any states a total.
+pub fn add_weights(parts: [Part], whole: Int) -> (Int, Bool)? {
+  proved require whole >= 1
+  claim if total_weight(parts, whole) > whole {
+    result is none
   } else {
-    fails :denominator_too_large
+    result is some((sum, has_total))
+      and sum == total_weight(parts, whole)
+      and has_total == any part in parts { part.marked is :out_of(_) }
   }
 
-  claim if succeeds { suits_all(parts, result) }
-
-  common = common_denominator(parts) else fail :denominator_too_large
-
-  var weight = 0, has_total = false
+  var sum = 0, has_total = false
   for at, part in parts {
-    invariant 0 <= weight <= common and weight == total_weight(parts[..at], common)
+    invariant 0 <= sum <= whole and sum == total_weight(parts[..at], whole)
     invariant has_total == any earlier in parts[..at] { earlier.marked is :out_of(_) }
 
-    share = part.weight.numerator * (common / part.weight.denominator)
-    if share > common - weight { fail :weights_above_one }
-    weight += share
+    share = part.weight.numerator * (whole / part.weight.denominator)
+    if share > whole - sum { return none }
+    sum += share
     if part.marked is :out_of(_) { has_total = true }
   }
 
-  if weight < common { fail :weights_below_one }
-  if not has_total { return common }
-
-  // Some scores would give a rating that an ExactPoints can't hold, and it mustn't be rounded.
-  marks_denominator(parts) else fail :totals_too_varied
+  (sum, has_total)
 }
 
 // Whether a candidate with every score at its part's maximum would meet the mark.
@@ -201,14 +184,15 @@ pub fn can_reach(parts: [Part], common: Int, mark: Points, ceiling: Points) -> B
   needed <= 0
 }
 
-// Returns the sum of what each score counts as times its weight, unless a score is above its
+// Returns the sum of what each score counts as times its weight, or none if a score is above its
 // maximum.
-pub fn weighted_sum(parts: [Part], common: Int, ceiling: Points) -> ExactPoints fails Problem {
-  proved require sum_denominator(parts) returns denominator and denominator == common
+pub fn weighted_sum(parts: [Part], common: Int, ceiling: Points) -> ExactPoints? {
+  proved require common_denominator(parts) is some(whole) and total_weight(parts, whole) == whole
+  proved require suits_all(parts, common)
   claim if any part in parts { part.is_above_maximum(ceiling) } {
-    fails :score_above_maximum
+    result is none
   } else {
-    succeeds and result.is_quotient(total_score(parts, common), common)
+    result is some(sum) and sum.is_quotient(total_score(parts, common), common)
   }
 
   var sum = u128.zero
@@ -218,8 +202,7 @@ pub fn weighted_sum(parts: [Part], common: Int, ceiling: Points) -> ExactPoints 
     invariant sum.value() <= Int.max_value() * common
     invariant every earlier in parts[..at] { not earlier.is_above_maximum(ceiling) }
 
-    // With 650 typed for a score of 65.0, a candidate who failed could pass.
-    if part.is_above_maximum(ceiling) { fail :score_above_maximum }
+    if part.is_above_maximum(ceiling) { return none }
 
     // What a score counts as fits in 63 bits, and so does `common`, so the sum fits in 126.
     proof sum_fits(parts, at, common, ceiling)

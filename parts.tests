@@ -1,5 +1,6 @@
 import sim
 import tasks
+import ./ratings { Rounding, Rules }
 
 fn weighted_by(denominators: [Int]) -> List<Part> {
   denominators.map(denominator => Part { score: 0, weight: Weight(1, denominator) })
@@ -47,7 +48,9 @@ fn scored(score: Points, numerator: Int, denominator: Int) -> Part {
 }
 
 fn sum_of(parts: [Part]) -> ExactPoints {
-  weighted_sum(parts, sum_denominator(parts), Points.units(Int.max_value()))
+  rounding = Rounding { places: 6, mode: :down }
+  rules = Rules { passing_mark: 0, ceiling: Points.units(Int.max_value()), rounding }
+  ratings.rate(parts, 0, rules).unaugmented
 }
 
 test "each score counts by its weight" {

@@ -55,6 +55,7 @@ pub proof fn a_valid_exam_is_rated(
   claim rate(exam, Points.units(preference), rules) returns _
 
   prove parts.is_common_denominator(exam, whole)
+  parts.without_totals_denominators_agree(exam)
 }
 
 // The same goes for parts that state totals, at least while those and the weights' denominator have
@@ -102,8 +103,7 @@ pub proof fn a_valid_exam_with_totals_is_rated(
   spec product = whole * totals[0] * totals[1] * totals[2]
   prove parts.is_common_denominator(exam, whole)
   prove parts.suits_all(exam, product)
-  prove parts.sum_denominator(exam) returns _
-  if parts.sum_denominator(exam) returns common {
+  if parts.marks_denominator(exam) is some(common) {
     full_marks_are_highest(exam, common, rules.ceiling)
     mul_monotonic(rules.passing_mark.units, 100_000_000, common)
   }
@@ -173,7 +173,7 @@ pub proof fn a_rated_exam_can_be_passed(
   claim if rate(exam, preference, rules) returns _ { rate(best, 0, rules).passed }
 
   parts.denominator_ignores_scores(exam, best)
-  if parts.sum_denominator(exam) returns common {
+  if parts.marks_denominator(exam) is some(common) {
     parts.highest_ignores_scores(exam, best, common, rules.ceiling)
     best_total_is_highest(best, exam, common, rules.ceiling)
     if rate(best, 0, rules) returns rating {
@@ -218,11 +218,11 @@ pub proof fn a_passable_exam_is_in_reach(
   require parts.is_same_but_for_scores(exam, other),
     ratings.are_within_maximums(other, rules.ceiling)
   claim if rate(exam, preference, rules) fails :mark_out_of_reach {
-    parts.sum_denominator(exam) returns common
+    parts.marks_denominator(exam) is some(common)
       and parts.total_score(other, common) < rules.passing_mark.units * common
   }
 
-  if parts.sum_denominator(exam) returns common {
+  if parts.marks_denominator(exam) is some(common) {
     parts.highest_ignores_scores(exam, other, common, rules.ceiling)
     total_is_within_highest(other, common, rules.ceiling)
   }
@@ -271,14 +271,10 @@ pub proof fn order_is_ignored(a: [Part], b: [Part], preference: Points, rules: R
   claim if rate(a, preference, rules) returns rating { rate(b, preference, rules) == rating }
   claim if rate(a, preference, rules) fails refusal { rate(b, preference, rules) fails refusal }
 
-  sum_ignores_order(a, b)
-  if parts.sum_denominator(a) returns common {
-    permutation_sum(a, b, part => part.highest_score(rules.ceiling).units * part.mark_over(common))
-  }
-
+  sum_ignores_order(a, b, rules)
   if rate(a, preference, rules) returns rating
       and rate(b, preference, rules) returns other
-      and parts.sum_denominator(a) returns common {
+      and parts.marks_denominator(a) is some(common) {
     spec sum = parts.total_score(a, common)
     equal_quotients(rating.unaugmented, other.unaugmented, sum, common, sum, common)
   }
@@ -299,9 +295,14 @@ pub proof fn spelling_is_ignored(a: [Part], b: [Part], preference: Points, rules
   if parts.common_denominator(a) is some(common_a)
       and parts.common_denominator(b) is some(common_b) {
     weights_ignore_spelling(a, b, common_a, common_b)
+    if parts.total_weight(a, common_a) == common_a {
+      cancel(parts.total_weight(b, common_b), common_b, common_a)
+    }
   }
 
-  if parts.sum_denominator(a) returns common_a and parts.sum_denominator(b) returns common_b {
+  parts.without_totals_denominators_agree(b)
+
+  if parts.marks_denominator(a) is some(common_a) and parts.marks_denominator(b) is some(common_b) {
     reach_ignores_spelling(a, b, common_a, common_b, rules)
   }
 }
@@ -363,6 +364,7 @@ pub proof fn no_total_changes_nothing(exam: [Part], preference: Points, rules: R
     rate(exam, preference, rules) fails :denominator_too_large
   }
 
+  parts.without_totals_denominators_agree(exam)
   if parts.common_denominator(exam) is some(common) {
     sum_same(
       exam,
@@ -469,7 +471,8 @@ pub proof fn better_scores_never_hurt(
 
   parts.denominator_ignores_scores(worse, better)
   a_pass_keeps_the_mark_in_reach(worse, better, preference, rules)
-  if parts.is_same_but_for_scores(worse, better) and parts.sum_denominator(worse) returns common {
+  if parts.is_same_but_for_scores(worse, better)
+      and parts.marks_denominator(worse) is some(common) {
     parts.highest_ignores_scores(worse, better, common, rules.ceiling)
   }
 

@@ -3,6 +3,8 @@
 
 pub module
 
+part checks
+
 must be proved
 must not panic
 
@@ -55,24 +57,15 @@ pub data Rating {
 // Rates one candidate. `preference` is what they're entitled to if they pass, which may be 0.
 pub fn rate(parts: [Part], preference: Points, rules: Rules) -> Rating fails Problem {
   // These are the only refusals, and the first that applies is the one that's given.
-  claim if rules.ceiling.units % rules.rounding.step() != 0 {
-    fails :ceiling_needs_rounding
-  } else if exam.sum_denominator(parts) fails refusal {
+  claim if check_exam(parts, rules) fails refusal {
     fails refusal
-  } else if rules.passing_mark > rules.ceiling {
-    fails :mark_above_ceiling
-  } else if rules.ceiling < 100 and any part in parts { part.marked is :out_of(_) } {
-    fails :ceiling_below_full_marks
-  } else if exam.sum_denominator(parts) returns common
-      and exam.highest_total(parts, common, rules.ceiling) < rules.passing_mark.units * common {
-    fails :mark_out_of_reach
   } else if not are_within_maximums(parts, rules.ceiling) {
     fails :score_above_maximum
   } else if not is_within_limit(preference, rules) {
     fails :preference_above_limit
   } else {
     succeeds
-      and exam.sum_denominator(parts) returns common
+      and check_exam(parts, rules) returns common
       and result.unaugmented.is_quotient(exam.total_score(parts, common), common)
   }
 
@@ -81,58 +74,39 @@ pub fn rate(parts: [Part], preference: Points, rules: Rules) -> Rating fails Pro
   claim never panics
   claim terminates
 
-  // A ceiling such as 99.95, with one place kept, would be passed by rounding up to 100.
-  if rules.ceiling.units % rules.rounding.step() != 0 { fail :ceiling_needs_rounding }
+  common = check_exam(parts, rules)
+  unaugmented = check_candidate(parts, common, preference, rules)
+  augment(unaugmented, preference, rules)
+}
 
-  common = exam.sum_denominator(parts)
-
-  // With 700 typed for a mark of 70.0, everyone would fail, with no warning.
-  if rules.passing_mark > rules.ceiling { fail :mark_above_ceiling }
-
-  // With a ceiling of 10, a tenth of the marks would be enough to reach it.
-  if rules.ceiling < Points(exam.full_marks) and parts.any(part => part.marked is :out_of(_)) {
-    fail :ceiling_below_full_marks
-  }
-
-  // With totals given as maximums, or a mark on another scale, everyone would fail.
-  if not exam.can_reach(parts, common, rules.passing_mark, rules.ceiling) {
-    fail :mark_out_of_reach
-  }
-
-  unaugmented = exam.weighted_sum(parts, common, rules.ceiling)
-
-  // With 50 typed for 5.0, a candidate who only just passed could come first.
-  if preference > rules.most_preference() { fail :preference_above_limit }
+// Decides the pass before any points are added, and rounds once, at the end.
+fn augment(unaugmented: ExactPoints, preference: Points, rules: Rules) -> Rating {
+  proved require rules.ceiling.units % rules.rounding.step() == 0
+  claim result.unaugmented == unaugmented and result.follows(preference, rules)
+  claim result.augmented <= rules.ceiling
 
   // Points are whole millionths, so the remainder can't change a >= against them.
   passed = unaugmented.truncated >= rules.passing_mark
   earned: Points = if passed { preference } else { 0 }
-  (points_applied, total) = if unaugmented.truncated >= rules.ceiling - earned {
-    (unaugmented.distance_below(rules.ceiling), ExactPoints.of(rules.ceiling))
-  } else {
-    (ExactPoints.of(earned), unaugmented.plus(earned))
-  }
-
-  augmented = rounding.round(total, rules.rounding, rules.ceiling)
-
-  // These take `follows` apart, without which its proof is slow and easily lost.
-  spec divisor = unaugmented.divisor
-  spec exact_total =
-    min(unaugmented.dividend() + earned.units * divisor, rules.ceiling.units * divisor)
-  prove passed == (unaugmented.dividend() >= rules.passing_mark.units * divisor)
-
-  // The points applied are what the total adds to the unaugmented rating.
-  prove points_applied.is_quotient(max(exact_total - unaugmented.dividend(), 0), divisor)
-  prove if unaugmented.truncated >= rules.ceiling - earned {
-    exact_total == rules.ceiling.units * divisor and augmented == rules.ceiling
-  } else {
-    exact_total == total.dividend() and total.divisor == divisor
-  }
-
-  // Either way, the one rounding is of the exact total.
-  prove rules.rounding.gives(augmented, exact_total, divisor)
-
+  (points_applied, unrounded) = add_up_to(unaugmented, earned, rules.ceiling)
+  augmented = rounding.round(unrounded, rules.rounding, rules.ceiling)
   Rating { unaugmented, passed, points_applied, augmented }
+}
+
+// Returns as many of the points as fit under the ceiling, and the rating with them, held to it.
+fn add_up_to(rating: ExactPoints, points: Points, ceiling: Points) -> (ExactPoints, ExactPoints) {
+  spec divisor = rating.divisor
+  spec held = min(rating.dividend() + points.units * divisor, ceiling.units * divisor)
+
+  claim result.0.is_quotient(max(held - rating.dividend(), 0), divisor)
+  claim (result.1 == ExactPoints.of(ceiling) and held == ceiling.units * divisor)
+    or (result.1.dividend() == held and result.1.divisor == divisor)
+
+  if rating.truncated >= ceiling - points {
+    (rating.distance_below(ceiling), ExactPoints.of(ceiling))
+  } else {
+    (ExactPoints.of(points), rating.plus(points))
+  }
 }
 
 pub spec fn are_within_maximums(parts: [Part], ceiling: Points) -> Bool {

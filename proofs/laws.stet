@@ -2,18 +2,19 @@
 
 part of proved
 
-proof fn sum_ignores_order(a: [Part], b: [Part]) {
+proof fn sum_ignores_order(a: [Part], b: [Part], rules: Rules) {
   require is_permutation(a, b)
-  claim if parts.sum_denominator(a) returns common {
-    parts.sum_denominator(b) == common
+  claim if ratings.check_exam(a, rules) returns common {
+    ratings.check_exam(b, rules) == common
       and parts.total_score(a, common) == parts.total_score(b, common)
   }
 
-  claim if parts.sum_denominator(a) fails refusal { parts.sum_denominator(b) fails refusal }
+  claim if ratings.check_exam(a, rules) fails refusal { ratings.check_exam(b, rules) fails refusal }
 
   denominator_ignores_order(a, b)
-  if parts.sum_denominator(a) returns common {
+  if parts.marks_denominator(a) is some(common) {
     permutation_sum(a, b, part => part.score.units * part.mark_over(common))
+    permutation_sum(a, b, part => part.highest_score(rules.ceiling).units * part.mark_over(common))
   }
 }
 
@@ -47,8 +48,8 @@ proof fn ratings_agree(a: [Part], b: [Part], preference: Points, rules: Rules) {
 
   if rate(a, preference, rules) returns rating
       and rate(b, preference, rules) returns other
-      and parts.sum_denominator(a) returns common_a
-      and parts.sum_denominator(b) returns common_b {
+      and parts.marks_denominator(a) is some(common_a)
+      and parts.marks_denominator(b) is some(common_b) {
     scores_agree(a, b, common_a, common_b)
     equal_quotients(
       rating.unaugmented,
@@ -175,7 +176,7 @@ proof fn rating_is_between(
 
   if rate(exam, preference, rules) returns rating
       and parts.common_denominator(exam) is some(whole)
-      and parts.sum_denominator(exam) returns common {
+      and parts.marks_denominator(exam) is some(common) {
     parts.total_is_between(exam, lowest, highest, scale, common, whole)
     prove lowest * common <= parts.total_score(exam, common) * scale <= highest * common
     quotient_is_between(
@@ -217,7 +218,7 @@ proof fn sum_keeps_order(a: [Part], b: [Part], points_a: Points, points_b: Point
   parts.denominator_ignores_scores(a, b)
   if rate(a, points_a, rules) returns low
       and rate(b, points_b, rules) returns high
-      and parts.sum_denominator(a) returns common {
+      and parts.marks_denominator(a) is some(common) {
     total_keeps_order(a, b, common)
     quotients_keep_order(
       low.unaugmented,

@@ -115,8 +115,8 @@ proof fn first_weights_are_no_more(parts: [Part], count: Int, whole: Int) {
 }
 
 proof fn sum_fits(parts: [Part], at: Int, common: Int, ceiling: Points) {
-  require sum_denominator(parts) returns denominator and denominator == common
-  require 0 <= at < parts.size
+  require common_denominator(parts) is some(whole) and total_weight(parts, whole) == whole
+  require suits_all(parts, common), 0 <= at < parts.size
   require every part in parts[..at + 1] { not part.is_above_maximum(ceiling) }
   claim total_score(parts[..at], common) >= 0
   claim total_score(parts[..at], common) + parts[at].score.units * parts[at].mark_over(common)
@@ -167,20 +167,7 @@ pub spec fn are_set_alike(a: [Part], b: [Part]) -> Bool {
 // size. This package's own proof passes without that, but a caller's doesn't.
 pub proof fn denominator_ignores_scores(a: [Part], b: [Part]) {
   require a.size <= Size.max_items(), are_set_alike(a, b)
-  claim if sum_denominator(a) returns common { sum_denominator(b) == common }
-
-  weights_agree(a, b)
-  marks_agree(a, b)
-}
-
-proof fn marks_agree(a: [Part], b: [Part]) {
-  require a.size <= Size.max_items(), are_set_alike(a, b)
   claim marks_denominator(a) == marks_denominator(b)
-}
-
-proof fn weights_agree(a: [Part], b: [Part]) {
-  require a.size <= Size.max_items()
-  require a.size == b.size, every at in 0..a.size { a[at].weight == b[at].weight }
   claim common_denominator(a) == common_denominator(b)
   claim if common_denominator(a) is some(common) {
     total_weight(a, common) == total_weight(b, common)
@@ -198,4 +185,17 @@ pub spec fn is_same_but_for_scores(a: [Part], b: [Part]) -> Bool {
 pub proof fn highest_ignores_scores(a: [Part], b: [Part], common: Int, ceiling: Points) {
   require common >= 1, is_same_but_for_scores(a, b)
   claim highest_total(a, common, ceiling) == highest_total(b, common, ceiling)
+}
+
+// In a part with no total, a mark is worth just the part's weight.
+pub proof fn without_totals_denominators_agree(parts: [Part]) {
+  require parts.size <= Size.max_items()
+  claim if every part in parts { part.marked is :in_points } {
+    marks_denominator(parts) == common_denominator(parts)
+  }
+
+  if every part in parts { part.marked is :in_points } {
+    if common_denominator(parts) is some(whole) { prove suits_all(parts, whole) }
+    if marks_denominator(parts) is some(common) { prove is_common_denominator(parts, common) }
+  }
 }

@@ -17,7 +17,7 @@ proof fn scores_decide_no_other_refusal(
   }
 
   parts.denominator_ignores_scores(blank, scored)
-  if parts.sum_denominator(blank) returns common {
+  if parts.marks_denominator(blank) is some(common) {
     parts.highest_ignores_scores(blank, scored, common, rules.ceiling)
   }
 }

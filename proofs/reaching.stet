@@ -33,11 +33,11 @@ proof fn a_pass_keeps_the_mark_in_reach(a: [Part], b: [Part], preference: Points
   require is_no_better(a, b), ratings.are_within_maximums(b, rules.ceiling)
   claim if rate(a, preference, rules) returns rating
       and rating.passed
-      and parts.sum_denominator(a) returns common {
+      and parts.marks_denominator(a) is some(common) {
     parts.highest_total(b, common, rules.ceiling) >= rules.passing_mark.units * common
   }
 
-  if rate(a, preference, rules) returns rating and parts.sum_denominator(a) returns common {
+  if rate(a, preference, rules) returns rating and parts.marks_denominator(a) is some(common) {
     passing_goes_by_total(rating, parts.total_score(a, common), common, preference, rules)
     total_keeps_order(a, b, common)
     total_is_within_highest(b, common, rules.ceiling)
@@ -56,7 +56,8 @@ proof fn highest_is_a_total(exam: [Part], common: Int, ceiling: Points) {
 }
 
 proof fn full_marks_are_highest(exam: [Part], common: Int, ceiling: Points) {
-  require parts.sum_denominator(exam) returns denominator and denominator == common
+  require parts.common_denominator(exam) is some(whole) and parts.total_weight(exam, whole) == whole
+  require parts.suits_all(exam, common)
   require every part in exam { part.marked is :out_of(_) and part.maximum is none }
   claim parts.highest_total(exam, common, ceiling) >= 100_000_000 * common
 

@@ -94,8 +94,7 @@ pub spec fn are_the_faults(
     }
 }
 
-// Refuses rules, weights, maximums or totals that `rate` would. Neither a score nor preference
-// points can be too high at 0, so whatever is wrong with a blank paper is wrong with the exam.
+// Refuses the rules, weights, maximums or totals that `rate` would, whoever the candidates are.
 pub fn check_exam(exam: [ExamPart], rules: Rules) fails ListProblem {
   claim if ratings.rate(blank_paper(exam), 0, rules) fails problem {
     fails :exam(given)
@@ -106,7 +105,7 @@ pub fn check_exam(exam: [ExamPart], rules: Rules) fails ListProblem {
     succeeds
   }
 
-  _ = ratings.rate(blank_paper(exam), 0, rules) catch problem { fail :exam(problem) }
+  _ = ratings.check_exam(blank_paper(exam), rules) catch problem { fail :exam(problem) }
 }
 
 pub fn blank_paper(exam: [ExamPart]) -> List<Part> { exam.map(part => part.scored(0)) }
@@ -135,6 +134,9 @@ pub fn rate_all(exam: [ExamPart], candidates: [Candidate], rules: Rules) -> List
 
     scored = paper(exam, candidate)
     proof scores_decide_no_other_refusal(blank_paper(exam), scored, candidate.preference, rules)
+
+    // No candidate is at fault, so whatever `rate` refuses here is wrong with the exam itself. That
+    // never happens in `make_list`, which has called `check_exam` first.
     rating = ratings.rate(scored, candidate.preference, rules) catch problem { fail :exam(problem) }
 
     rated.push(Rated { candidate, rating })

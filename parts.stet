@@ -1,10 +1,10 @@
 // Exam parts, and the exact sum of their weighted scores.
 
-part proofs/marks, proofs/multiples
+part proofs/marks
 
 import u128
+import ./divisors
 import ./exact { ExactPoints, Points }
-import ./proofs/euclid
 
 // A part's share of the rating, from 0 to 1. A third is `Weight(1, 3)`, and 30% `Weight(30, 100)`.
 pub data Weight { numerator: Int, denominator: Int } where is_share(numerator, denominator)
@@ -53,18 +53,7 @@ fn Part.mark_worth(self) -> (i128, i128) {
   }
 
   :out_of(total) = @marked else return (@weight.numerator, @weight.denominator)
-  numerator = i128(@weight.numerator) * full_marks
-  denominator = i128(@weight.denominator) * total
-  factor = wide_gcd(denominator, numerator)
-  prove every common: Int {
-    if common >= 1 {
-      is_whole_when_reduced(numerator, denominator, factor, common)
-    }
-  } by {
-    reducing_keeps_multiples(numerator, denominator, common)
-  }
-
-  (numerator / factor, denominator / factor)
+  divisors.reduce(i128(@weight.numerator) * full_marks, i128(@weight.denominator) * total)
 }
 
 fn is_share(numerator: Int, denominator: Int) -> Bool {
@@ -231,7 +220,7 @@ pub fn common_denominator(parts: [Part]) -> Int? {
       if is_common_denominator(parts, other) { other % least == 0 }
     }
 
-    least = try least_common_multiple(least, part.weight.denominator)
+    least = try divisors.least_common_multiple(least, part.weight.denominator)
   }
 
   least
@@ -252,48 +241,8 @@ pub fn marks_denominator(parts: [Part]) -> Int? {
     }
 
     (_, denominator) = part.mark_worth()
-    least = try least_common_multiple(least, try Int.of(denominator))
+    least = try divisors.least_common_multiple(least, try Int.of(denominator))
   }
 
   least
-}
-
-// Returns none if the answer doesn't fit in an Int.
-fn least_common_multiple(a: Int, b: Int) -> Int? {
-  proved require a >= 1 and b >= 1
-  claim if result is some(least) { least >= 1 and least % a == 0 and least % b == 0 }
-  claim every other: Int {
-    if other >= 1 and other % a == 0 and other % b == 0 {
-      result is some(least) and other % least == 0
-    }
-  }
-
-  common = a.gcd(b)
-  prove every other: Int {
-    if other >= 1 and other % a == 0 and other % b == 0 {
-      other % (a / common * b) == 0 and a / common * b <= other
-    }
-  } by {
-    lcm_divides_common_multiple(a, b, other)
-  }
-
-  (a / common).checked_mul(b)
-}
-
-// The greatest common divisor, which std has only for numbers of up to 64 bits.
-fn wide_gcd(a: i128, b: i128) -> i128 {
-  proved require a >= 1 and b >= 0
-  claim result == euclid.bezout(a, b).0
-
-  var divisor = a, rest = b
-  while rest > 0 {
-    invariant euclid.bezout(divisor, rest).0 == euclid.bezout(a, b).0
-    decreases rest
-
-    next = divisor % rest
-    divisor = rest
-    rest = next
-  }
-
-  divisor
 }

@@ -1,41 +1,6 @@
-// Why a mark's worth can be reduced, a sum of percentages stays among them, and the scores don't
-// decide its denominator.
+// Why a sum of percentages stays among them, and the scores don't decide its denominator.
 
 part of parts
-
-// Whether `common` times the fraction is whole just when it's a multiple of the denominator with
-// `factor` taken out, and then has the same value either way.
-spec fn is_whole_when_reduced(numerator: Int, denominator: Int, factor: Int, common: Int) -> Bool {
-  factor >= 1
-    and denominator >= 1
-    and denominator / factor >= 1
-    and (numerator * common % denominator == 0) == (common % (denominator / factor) == 0)
-    and if numerator * common % denominator == 0 {
-      numerator * common / denominator == numerator / factor * (common / (denominator / factor))
-    }
-}
-
-proof fn reducing_keeps_multiples(numerator: Int, denominator: Int, common: Int) {
-  require numerator >= 0, denominator >= 1, common >= 1
-  claim is_whole_when_reduced(
-    numerator,
-    denominator,
-    euclid.bezout(denominator, numerator).0,
-    common,
-  )
-
-  spec (factor, x, y) = euclid.bezout(denominator, numerator)
-  spec top = numerator / factor
-  spec bottom = denominator / factor
-  prove x * bottom + y * top == 1
-  if numerator * common % denominator == 0 {
-    spec whole = numerator * common / denominator
-    prove top * common == whole * bottom
-
-    // Bezout's identity says how many times the reduced denominator goes into `common`.
-    prove common == (x * common + y * whole) * bottom
-  }
-}
 
 // A mark is worth the weight times 100 over the total.
 pub proof fn mark_is_a_percentage(part: Part, common: Int) {

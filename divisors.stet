@@ -14,6 +14,9 @@ pub fn least_common_multiple(a: Int, b: Int) -> Int? {
     }
   }
 
+  // Most parts share a denominator, and this is quicker than finding the greatest common divisor.
+  if a % b == 0 { return a }
+
   factor = a.gcd(b)
   prove every other: Int {
     if other >= 1 and other % a == 0 and other % b == 0 {
@@ -26,8 +29,9 @@ pub fn least_common_multiple(a: Int, b: Int) -> Int? {
   (a / factor).checked_mul(b)
 }
 
-// Returns the fraction in lowest terms, as a numerator and a denominator.
-pub fn reduce(numerator: i128, denominator: i128) -> (i128, i128) {
+// Returns the fraction in lowest terms, as a numerator and a denominator. Without `inline`, an exam
+// with totals takes about a tenth longer to rate.
+pub inline fn reduce(numerator: i128, denominator: i128) -> (i128, i128) {
   proved require numerator >= 0 and denominator >= 1
   claim result.0 >= 0 and result.1 >= 1
   claim every times: Int {

@@ -5,12 +5,14 @@ part proofs/improving, proofs/laws, proofs/reaching, proofs/reordering
 
 must be proved
 
+import ./denominators
 import ./eligible { Candidate, EligibleList, Entry, ExamPart, TieBreak, make_list }
 import ./exact
-import ./parts
+import ./proofs/rescoring
 import ./ranking
 import ./ratings { ExactPoints, Part, Points, Rating, Rounding, Rules, Total, Weight, rate }
 import ./roster { Rated }
+import ./sums
 
 // A valid exam is never turned away. Every other claim covers just the values that the types allow,
 // so this one starts from plain numbers, and stops being true if a type or a `require` is narrowed.
@@ -54,8 +56,8 @@ pub proof fn a_valid_exam_is_rated(
 
   claim rate(exam, Points.units(preference), rules) returns _
 
-  prove parts.is_common_denominator(exam, whole)
-  parts.without_totals_denominators_agree(exam)
+  prove denominators.is_common_denominator(exam, whole)
+  denominators.without_totals_denominators_agree(exam)
 }
 
 // The same goes for parts that state totals, at least while those and the weights' denominator have
@@ -101,9 +103,9 @@ pub proof fn a_valid_exam_with_totals_is_rated(
 
   // The product is a multiple of each part's total times its weight's denominator.
   spec product = whole * totals[0] * totals[1] * totals[2]
-  prove parts.is_common_denominator(exam, whole)
-  prove parts.suits_all(exam, product)
-  if parts.marks_denominator(exam) is some(common) {
+  prove denominators.is_common_denominator(exam, whole)
+  prove denominators.suits_all(exam, product)
+  if denominators.marks_denominator(exam) is some(common) {
     full_marks_are_highest(exam, common, rules.ceiling)
     mul_monotonic(rules.passing_mark.units, 100_000_000, common)
   }
@@ -172,12 +174,12 @@ pub proof fn a_rated_exam_can_be_passed(
   require is_best_paper(best, exam, rules.ceiling)
   claim if rate(exam, preference, rules) returns _ { rate(best, 0, rules).passed }
 
-  parts.denominator_ignores_scores(exam, best)
-  if parts.marks_denominator(exam) is some(common) {
-    parts.highest_ignores_scores(exam, best, common, rules.ceiling)
+  rescoring.denominator_ignores_scores(exam, best)
+  if denominators.marks_denominator(exam) is some(common) {
+    rescoring.highest_ignores_scores(exam, best, common, rules.ceiling)
     best_total_is_highest(best, exam, common, rules.ceiling)
     if rate(best, 0, rules) returns rating {
-      passing_goes_by_total(rating, parts.total_score(best, common), common, 0, rules)
+      passing_goes_by_total(rating, sums.total_score(best, common), common, 0, rules)
     }
   }
 }
@@ -198,7 +200,7 @@ pub proof fn a_listed_exam_can_be_passed(
 
 // Whether `best` is a result of the same exam, in which each score is the highest that's accepted.
 pub spec fn is_best_paper(best: [Part], exam: [Part], ceiling: Points) -> Bool {
-  parts.is_same_but_for_scores(best, exam)
+  rescoring.is_same_but_for_scores(best, exam)
     and ratings.are_within_maximums(best, ceiling)
     and every part in best {
       every score: Points {
@@ -215,15 +217,15 @@ pub proof fn a_passable_exam_is_in_reach(
   preference: Points,
   rules: Rules,
 ) {
-  require parts.is_same_but_for_scores(exam, other),
+  require rescoring.is_same_but_for_scores(exam, other),
     ratings.are_within_maximums(other, rules.ceiling)
   claim if rate(exam, preference, rules) fails :mark_out_of_reach {
-    parts.marks_denominator(exam) is some(common)
-      and parts.total_score(other, common) < rules.passing_mark.units * common
+    denominators.marks_denominator(exam) is some(common)
+      and sums.total_score(other, common) < rules.passing_mark.units * common
   }
 
-  if parts.marks_denominator(exam) is some(common) {
-    parts.highest_ignores_scores(exam, other, common, rules.ceiling)
+  if denominators.marks_denominator(exam) is some(common) {
+    rescoring.highest_ignores_scores(exam, other, common, rules.ceiling)
     total_is_within_highest(other, common, rules.ceiling)
   }
 }
@@ -260,7 +262,7 @@ pub proof fn a_maximum_is_only_a_limit(a: [Part], b: [Part], preference: Points,
       or rate(b, preference, rules) == rating
   }
 
-  parts.denominator_ignores_scores(a, b)
+  rescoring.denominator_ignores_scores(a, b)
   a_pass_keeps_the_mark_in_reach(a, b, preference, rules)
   ratings_agree(a, b, preference, rules)
 }
@@ -274,8 +276,8 @@ pub proof fn order_is_ignored(a: [Part], b: [Part], preference: Points, rules: R
   sum_ignores_order(a, b, rules)
   if rate(a, preference, rules) returns rating
       and rate(b, preference, rules) returns other
-      and parts.marks_denominator(a) is some(common) {
-    spec sum = parts.total_score(a, common)
+      and denominators.marks_denominator(a) is some(common) {
+    spec sum = sums.total_score(a, common)
     equal_quotients(rating.unaugmented, other.unaugmented, sum, common, sum, common)
   }
 }
@@ -292,17 +294,18 @@ pub proof fn spelling_is_ignored(a: [Part], b: [Part], preference: Points, rules
   }
 
   ratings_agree(a, b, preference, rules)
-  if parts.common_denominator(a) is some(common_a)
-      and parts.common_denominator(b) is some(common_b) {
+  if denominators.common_denominator(a) is some(common_a)
+      and denominators.common_denominator(b) is some(common_b) {
     weights_ignore_spelling(a, b, common_a, common_b)
-    if parts.total_weight(a, common_a) == common_a {
-      cancel(parts.total_weight(b, common_b), common_b, common_a)
+    if sums.total_weight(a, common_a) == common_a {
+      cancel(sums.total_weight(b, common_b), common_b, common_a)
     }
   }
 
-  parts.without_totals_denominators_agree(b)
+  denominators.without_totals_denominators_agree(b)
 
-  if parts.marks_denominator(a) is some(common_a) and parts.marks_denominator(b) is some(common_b) {
+  if denominators.marks_denominator(a) is some(common_a)
+      and denominators.marks_denominator(b) is some(common_b) {
     reach_ignores_spelling(a, b, common_a, common_b, rules)
   }
 }
@@ -339,10 +342,10 @@ pub proof fn no_total_changes_nothing(exam: [Part], preference: Points, rules: R
   require every part in exam { part.marked is :in_points }
   claim if rules.ceiling.units % rules.rounding.step() != 0 {
     rate(exam, preference, rules) fails :ceiling_needs_rounding
-  } else if parts.common_denominator(exam) is some(common) {
-    if parts.total_weight(exam, common) < common {
+  } else if denominators.common_denominator(exam) is some(common) {
+    if sums.total_weight(exam, common) < common {
       rate(exam, preference, rules) fails :weights_below_one
-    } else if parts.total_weight(exam, common) > common {
+    } else if sums.total_weight(exam, common) > common {
       rate(exam, preference, rules) fails :weights_above_one
     } else if rules.passing_mark > rules.ceiling {
       rate(exam, preference, rules) fails :mark_above_ceiling
@@ -364,8 +367,8 @@ pub proof fn no_total_changes_nothing(exam: [Part], preference: Points, rules: R
     rate(exam, preference, rules) fails :denominator_too_large
   }
 
-  parts.without_totals_denominators_agree(exam)
-  if parts.common_denominator(exam) is some(common) {
+  denominators.without_totals_denominators_agree(exam)
+  if denominators.common_denominator(exam) is some(common) {
     sum_same(
       exam,
       part => part.score.units * part.mark_over(common),
@@ -462,18 +465,18 @@ pub proof fn better_scores_never_hurt(
   claim if rate(worse, preference, rules) returns lower {
     if rate(better, preference, rules) fails :mark_out_of_reach {
       // It takes a change of maximum as well, and doesn't cost a pass.
-      not parts.is_same_but_for_scores(worse, better) and not lower.passed
+      not rescoring.is_same_but_for_scores(worse, better) and not lower.passed
     } else {
       lower.augmented <= rate(better, preference, rules).augmented
         and (not lower.passed or rate(better, preference, rules).passed)
     }
   }
 
-  parts.denominator_ignores_scores(worse, better)
+  rescoring.denominator_ignores_scores(worse, better)
   a_pass_keeps_the_mark_in_reach(worse, better, preference, rules)
-  if parts.is_same_but_for_scores(worse, better)
-      and parts.marks_denominator(worse) is some(common) {
-    parts.highest_ignores_scores(worse, better, common, rules.ceiling)
+  if rescoring.is_same_but_for_scores(worse, better)
+      and denominators.marks_denominator(worse) is some(common) {
+    rescoring.highest_ignores_scores(worse, better, common, rules.ceiling)
   }
 
   sum_keeps_order(worse, better, preference, preference, rules)

@@ -9,18 +9,20 @@ must be proved
 must not panic
 
 import decimal
+import ./denominators
 import ./exact
-import ./parts as exam
+import ./scoring
 import ./problem
 import ./rounding
+import ./sums
 
 pub type Millionths = exact.Millionths
 pub type Points = exact.Points
 pub type ExactPoints = exact.ExactPoints
-pub type Weight = exam.Weight
-pub type Total = exam.Total
-pub type Marking = exam.Marking
-pub type Part = exam.Part
+pub type Weight = scoring.Weight
+pub type Total = scoring.Total
+pub type Marking = scoring.Marking
+pub type Part = scoring.Part
 pub type Places = exact.Places
 pub type Rounding = rounding.Rounding
 pub type Problem = problem.Problem
@@ -66,7 +68,7 @@ pub fn rate(parts: [Part], preference: Points, rules: Rules) -> Rating fails Pro
   } else {
     succeeds
       and check_exam(parts, rules) returns common
-      and result.unaugmented.is_quotient(exam.total_score(parts, common), common)
+      and result.unaugmented.is_quotient(sums.total_score(parts, common), common)
   }
 
   claim if succeeds { result.follows(preference, rules) }

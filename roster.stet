@@ -2,7 +2,8 @@
 
 part proofs/papers
 
-import ./parts
+import ./denominators
+import ./proofs/rescoring
 import ./ratings { Marking, Part, Points, Rating, Rules, Weight }
 import ./refusals { Fault, ListProblem, Reason }
 

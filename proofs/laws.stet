@@ -6,13 +6,13 @@ proof fn sum_ignores_order(a: [Part], b: [Part], rules: Rules) {
   require is_permutation(a, b)
   claim if ratings.check_exam(a, rules) returns common {
     ratings.check_exam(b, rules) == common
-      and parts.total_score(a, common) == parts.total_score(b, common)
+      and sums.total_score(a, common) == sums.total_score(b, common)
   }
 
   claim if ratings.check_exam(a, rules) fails refusal { ratings.check_exam(b, rules) fails refusal }
 
   denominator_ignores_order(a, b)
-  if parts.marks_denominator(a) is some(common) {
+  if denominators.marks_denominator(a) is some(common) {
     permutation_sum(a, b, part => part.score.units * part.mark_over(common))
     permutation_sum(a, b, part => part.highest_score(rules.ceiling).units * part.mark_over(common))
   }
@@ -20,14 +20,19 @@ proof fn sum_ignores_order(a: [Part], b: [Part], rules: Rules) {
 
 proof fn denominator_ignores_order(a: [Part], b: [Part]) {
   require is_permutation(a, b)
-  claim parts.common_denominator(a) == parts.common_denominator(b)
-  claim parts.marks_denominator(a) == parts.marks_denominator(b)
+  claim denominators.common_denominator(a) == denominators.common_denominator(b)
+  claim denominators.marks_denominator(a) == denominators.marks_denominator(b)
 
   // Whatever suits one order suits the other, so the least is the same.
-  if parts.marks_denominator(a) is some(common) { prove parts.suits_all(b, common) }
-  if parts.marks_denominator(b) is some(common) { prove parts.suits_all(a, common) }
-  if parts.common_denominator(a) is some(common) { prove parts.is_common_denominator(b, common) }
-  if parts.common_denominator(b) is some(common) { prove parts.is_common_denominator(a, common) }
+  if denominators.marks_denominator(a) is some(common) { prove denominators.suits_all(b, common) }
+  if denominators.marks_denominator(b) is some(common) { prove denominators.suits_all(a, common) }
+  if denominators.common_denominator(a) is some(common) {
+    prove denominators.is_common_denominator(b, common)
+  }
+
+  if denominators.common_denominator(b) is some(common) {
+    prove denominators.is_common_denominator(a, common)
+  }
 }
 
 // Whether the weights have the same values, and the scores count as the same.
@@ -48,33 +53,35 @@ proof fn ratings_agree(a: [Part], b: [Part], preference: Points, rules: Rules) {
 
   if rate(a, preference, rules) returns rating
       and rate(b, preference, rules) returns other
-      and parts.marks_denominator(a) is some(common_a)
-      and parts.marks_denominator(b) is some(common_b) {
+      and denominators.marks_denominator(a) is some(common_a)
+      and denominators.marks_denominator(b) is some(common_b) {
     scores_agree(a, b, common_a, common_b)
     equal_quotients(
       rating.unaugmented,
       other.unaugmented,
-      parts.total_score(a, common_a),
+      sums.total_score(a, common_a),
       common_a,
-      parts.total_score(b, common_b),
+      sums.total_score(b, common_b),
       common_b,
     )
   }
 }
 
 proof fn scores_agree(a: [Part], b: [Part], common_a: Int, common_b: Int) {
-  require count_alike(a, b), parts.suits_all(a, common_a), parts.suits_all(b, common_b)
+  require count_alike(a, b),
+    denominators.suits_all(a, common_a),
+    denominators.suits_all(b, common_b)
   decreases a.size
-  claim parts.total_score(a, common_a) * common_b == parts.total_score(b, common_b) * common_a
+  claim sums.total_score(a, common_a) * common_b == sums.total_score(b, common_b) * common_a
 
   if a.size > 0 {
     spec last = a.size - 1
     scores_agree(a[..last], b[..last], common_a, common_b)
     parts_agree(a[last], b[last], common_a, common_b)
-    prove parts.total_score(a, common_a)
-      == parts.total_score(a[..last], common_a) + a[last].score.units * a[last].mark_over(common_a)
-    prove parts.total_score(b, common_b)
-      == parts.total_score(b[..last], common_b) + b[last].score.units * b[last].mark_over(common_b)
+    prove sums.total_score(a, common_a)
+      == sums.total_score(a[..last], common_a) + a[last].score.units * a[last].mark_over(common_a)
+    prove sums.total_score(b, common_b)
+      == sums.total_score(b[..last], common_b) + b[last].score.units * b[last].mark_over(common_b)
   }
 }
 
@@ -83,8 +90,8 @@ proof fn parts_agree(a: Part, b: Part, common_a: Int, common_b: Int) {
   claim a.score.units * a.mark_over(common_a) * common_b
     == b.score.units * b.mark_over(common_b) * common_a
 
-  parts.mark_is_a_percentage(a, common_a)
-  parts.mark_is_a_percentage(b, common_b)
+  sums.mark_is_a_percentage(a, common_a)
+  sums.mark_is_a_percentage(b, common_b)
   spec under = a.out_of() * a.weight.denominator * b.out_of() * b.weight.denominator
   spec over = 100 * common_a * common_b
   prove a.score.units * a.mark_over(common_a) * common_b * under
@@ -112,18 +119,19 @@ proof fn equal_quotients(x: ExactPoints, y: ExactPoints, a: Int, b: Int, c: Int,
 
 proof fn weights_ignore_spelling(a: [Part], b: [Part], common_a: Int, common_b: Int) {
   require is_same_exam(a, b)
-  require parts.is_common_denominator(a, common_a), parts.is_common_denominator(b, common_b)
+  require denominators.is_common_denominator(a, common_a),
+    denominators.is_common_denominator(b, common_b)
   decreases a.size
-  claim parts.total_weight(a, common_a) * common_b == parts.total_weight(b, common_b) * common_a
+  claim sums.total_weight(a, common_a) * common_b == sums.total_weight(b, common_b) * common_a
 
   if a.size > 0 {
     spec last = a.size - 1
     weights_ignore_spelling(a[..last], b[..last], common_a, common_b)
     share_ignores_spelling(a[last].weight, b[last].weight, common_a, common_b)
-    prove parts.total_weight(a, common_a)
-      == parts.total_weight(a[..last], common_a) + a[last].weight.over(common_a)
-    prove parts.total_weight(b, common_b)
-      == parts.total_weight(b[..last], common_b) + b[last].weight.over(common_b)
+    prove sums.total_weight(a, common_a)
+      == sums.total_weight(a[..last], common_a) + a[last].weight.over(common_a)
+    prove sums.total_weight(b, common_b)
+      == sums.total_weight(b[..last], common_b) + b[last].weight.over(common_b)
   }
 }
 
@@ -175,13 +183,13 @@ proof fn rating_is_between(
   }
 
   if rate(exam, preference, rules) returns rating
-      and parts.common_denominator(exam) is some(whole)
-      and parts.marks_denominator(exam) is some(common) {
-    parts.total_is_between(exam, lowest, highest, scale, common, whole)
-    prove lowest * common <= parts.total_score(exam, common) * scale <= highest * common
+      and denominators.common_denominator(exam) is some(whole)
+      and denominators.marks_denominator(exam) is some(common) {
+    sums.total_is_between(exam, lowest, highest, scale, common, whole)
+    prove lowest * common <= sums.total_score(exam, common) * scale <= highest * common
     quotient_is_between(
       rating.unaugmented,
-      parts.total_score(exam, common),
+      sums.total_score(exam, common),
       common,
       lowest,
       highest,
@@ -205,7 +213,7 @@ proof fn quotient_is_between(
 
 proof fn total_keeps_order(a: [Part], b: [Part], common: Int) {
   require common >= 1, is_no_better(a, b)
-  claim parts.total_score(a, common) <= parts.total_score(b, common)
+  claim sums.total_score(a, common) <= sums.total_score(b, common)
 }
 
 proof fn sum_keeps_order(a: [Part], b: [Part], points_a: Points, points_b: Points, rules: Rules) {
@@ -215,16 +223,16 @@ proof fn sum_keeps_order(a: [Part], b: [Part], points_a: Points, points_b: Point
       <= high.unaugmented.dividend() * low.unaugmented.divisor
   }
 
-  parts.denominator_ignores_scores(a, b)
+  rescoring.denominator_ignores_scores(a, b)
   if rate(a, points_a, rules) returns low
       and rate(b, points_b, rules) returns high
-      and parts.marks_denominator(a) is some(common) {
+      and denominators.marks_denominator(a) is some(common) {
     total_keeps_order(a, b, common)
     quotients_keep_order(
       low.unaugmented,
       high.unaugmented,
-      parts.total_score(a, common),
-      parts.total_score(b, common),
+      sums.total_score(a, common),
+      sums.total_score(b, common),
       common,
     )
   }

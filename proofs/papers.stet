@@ -9,16 +9,16 @@ proof fn scores_decide_no_other_refusal(
   rules: Rules,
 ) {
   require blank.size <= Size.max_items()
-  require parts.is_same_but_for_scores(blank, scored),
+  require rescoring.is_same_but_for_scores(blank, scored),
     ratings.are_within_maximums(scored, rules.ceiling)
   require ratings.is_within_limit(preference, rules)
   claim if ratings.rate(blank, 0, rules) returns _ {
     ratings.rate(scored, preference, rules) returns _
   }
 
-  parts.denominator_ignores_scores(blank, scored)
-  if parts.marks_denominator(blank) is some(common) {
-    parts.highest_ignores_scores(blank, scored, common, rules.ceiling)
+  rescoring.denominator_ignores_scores(blank, scored)
+  if denominators.marks_denominator(blank) is some(common) {
+    rescoring.highest_ignores_scores(blank, scored, common, rules.ceiling)
   }
 }
 

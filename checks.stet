@@ -7,18 +7,17 @@ part of ratings
 internal fn check_exam(parts: [Part], rules: Rules) -> Int fails Problem {
   claim if rules.ceiling.units % rules.rounding.step() != 0 {
     fails :ceiling_needs_rounding
-  } else if denominators.common_denominator(parts) is some(whole) {
-    if sums.total_weight(parts, whole) < whole {
+  } else if denominators.weights_denominator(parts) is some(whole) {
+    if sums.weight_sum(parts, whole) < whole {
       fails :weights_below_one
-    } else if sums.total_weight(parts, whole) > whole {
+    } else if sums.weight_sum(parts, whole) > whole {
       fails :weights_above_one
     } else if denominators.marks_denominator(parts) is some(common) {
       if rules.passing_mark > rules.ceiling {
         fails :mark_above_ceiling
       } else if rules.ceiling < 100 and any part in parts { part.marked is :out_of(_) } {
         fails :ceiling_below_full_marks
-      } else if sums.highest_total(parts, common, rules.ceiling)
-          < rules.passing_mark.units * common {
+      } else if sums.highest_sum(parts, common, rules.ceiling) < rules.passing_mark.units * common {
         fails :mark_out_of_reach
       } else {
         succeeds and result == common
@@ -34,7 +33,7 @@ internal fn check_exam(parts: [Part], rules: Rules) -> Int fails Problem {
   if rules.ceiling.units % rules.rounding.step() != 0 { fail :ceiling_needs_rounding }
 
   // A part that was left out or listed twice would give a plausible but wrong rating.
-  whole = denominators.common_denominator(parts) else fail :denominator_too_large
+  whole = denominators.weights_denominator(parts) else fail :denominator_too_large
   (weight, has_total) = sums.add_weights(parts, whole) else fail :weights_above_one
   if weight < whole { fail :weights_below_one }
 
@@ -54,7 +53,7 @@ internal fn check_exam(parts: [Part], rules: Rules) -> Int fails Problem {
   if has_total and rules.ceiling < Points(scoring.full_marks) { fail :ceiling_below_full_marks }
 
   // With totals given as maximums, or a mark on another scale, everyone would fail.
-  if not sums.can_reach(parts, common, rules.passing_mark, rules.ceiling) {
+  if not sums.can_be_passed(parts, common, rules.passing_mark, rules.ceiling) {
     fail :mark_out_of_reach
   }
 
@@ -68,7 +67,7 @@ fn check_candidate(parts: [Part], common: Int, preference: Points, rules: Rules)
   proved require check_exam(parts, rules) returns checked and checked == common
 
   // With 650 typed for a score of 65.0, a candidate who failed could pass.
-  unaugmented = sums.weighted_sum(parts, common, rules.ceiling) else fail :score_above_maximum
+  unaugmented = sums.add_scores(parts, common, rules.ceiling) else fail :score_above_maximum
 
   // With 50 typed for 5.0, a candidate who only just passed could come first.
   if preference > rules.most_preference() { fail :preference_above_limit }

@@ -142,13 +142,13 @@ pub fn quotient(millionths: U128, divisor: Int) -> ExactPoints {
 
   (whole, rest) = millionths.divmod(U128 { low: u64(divisor) }) else never
   remainder = Int(rest.low)
-  common = remainder.gcd(divisor)
-  prove remainder / common * common == remainder and divisor / common * common == divisor
-  prove remainder / common * divisor == remainder * (divisor / common)
+  shared = remainder.gcd(divisor)
+  prove remainder / shared * shared == remainder and divisor / shared * shared == divisor
+  prove remainder / shared * divisor == remainder * (divisor / shared)
   proof reduced_is_in_lowest_terms(remainder, divisor)
   ExactPoints {
     truncated: Points.units(Int(whole.low)),
-    remainder: remainder / common,
-    divisor: divisor / common,
+    remainder: remainder / shared,
+    divisor: divisor / shared,
   }
 }

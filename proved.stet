@@ -23,22 +23,22 @@ pub proof fn a_valid_exam_is_rated(
   whole: Int,
   preference: Int,
   limit: Int?,
-  mark: Int,
+  passing_mark: Int,
   ceiling: Int,
   places: Int,
   mode: Round,
 ) {
-  require every millionths in [scores.0, scores.1, maximum, preference, mark, ceiling] {
+  require every millionths in [scores.0, scores.1, maximum, preference, passing_mark, ceiling] {
     0 <= millionths <= Int.max_value()
   }
 
   require 0 <= share <= whole, 1 <= whole <= Int.max_value()
-  require 0 <= places <= 6, ceiling % pow10(6 - places) == 0, mark <= ceiling
+  require 0 <= places <= 6, ceiling % pow10(6 - places) == 0, passing_mark <= ceiling
   require scores.0 <= ceiling, scores.1 <= maximum
-  require mark * whole <= ceiling * share + maximum * (whole - share)
+  require passing_mark * whole <= ceiling * share + maximum * (whole - share)
   require preference <= ceiling, if limit is some(most) { preference <= most <= Int.max_value() }
 
-  spec exam = [
+  spec parts = [
     Part { score: Points.units(scores.0), weight: Weight(share, whole) },
     Part {
       score: Points.units(scores.1),
@@ -48,16 +48,16 @@ pub proof fn a_valid_exam_is_rated(
   ]
 
   spec rules = Rules {
-    passing_mark: Points.units(mark),
+    passing_mark: Points.units(passing_mark),
     ceiling: Points.units(ceiling),
     rounding: Rounding { places, mode },
     preference_limit: if limit is some(most) { :at_most(Points.units(most)) } else { :ceiling },
   }
 
-  claim rate(exam, Points.units(preference), rules) returns _
+  claim rate(parts, Points.units(preference), rules) returns _
 
-  prove denominators.is_common_denominator(exam, whole)
-  denominators.without_totals_denominators_agree(exam)
+  prove denominators.is_weights_denominator(parts, whole)
+  denominators.without_totals_denominators_agree(parts)
 }
 
 // The same goes for parts that state totals, at least while those and the weights' denominator have
@@ -81,7 +81,7 @@ pub proof fn a_valid_exam_with_totals_is_rated(
   require rules.passing_mark <= 100 <= rules.ceiling
   require ratings.is_within_limit(preference, rules)
 
-  spec exam = [
+  spec parts = [
     Part {
       score: Points.units(scores[0]),
       weight: Weight(shares[0], whole),
@@ -99,14 +99,14 @@ pub proof fn a_valid_exam_with_totals_is_rated(
     },
   ]
 
-  claim rate(exam, preference, rules) returns _
+  claim rate(parts, preference, rules) returns _
 
   // The product is a multiple of each part's total times its weight's denominator.
   spec product = whole * totals[0] * totals[1] * totals[2]
-  prove denominators.is_common_denominator(exam, whole)
-  prove denominators.suits_all(exam, product)
-  if denominators.marks_denominator(exam) is some(common) {
-    full_marks_are_highest(exam, common, rules.ceiling)
+  prove denominators.is_weights_denominator(parts, whole)
+  prove denominators.is_marks_denominator(parts, product)
+  if denominators.marks_denominator(parts) is some(common) {
+    full_marks_are_highest(parts, common, rules.ceiling)
     mul_monotonic(rules.passing_mark.units, 100_000_000, common)
   }
 }
@@ -131,9 +131,9 @@ pub proof fn any_input_is_answered(
 }
 
 // A score or a mark that's too high never decides a result, even in a part that has no weight.
-pub proof fn too_high_is_never_rated(exam: [Part], preference: Points, rules: Rules) {
-  claim if rate(exam, preference, rules) returns _ {
-    rules.passing_mark <= rules.ceiling and every part in exam {
+pub proof fn too_high_is_never_rated(parts: [Part], preference: Points, rules: Rules) {
+  claim if rate(parts, preference, rules) returns _ {
+    rules.passing_mark <= rules.ceiling and every part in parts {
       (if part.maximum is some(stated) { part.score <= stated }) and match part.marked {
         :in_points => part.score <= (part.maximum else rules.ceiling)
         :out_of(total) => part.score.units <= total * 1_000_000
@@ -143,8 +143,8 @@ pub proof fn too_high_is_never_rated(exam: [Part], preference: Points, rules: Ru
 }
 
 // Preference points that are too high never decide a rating, or anyone's place on a list.
-pub proof fn too_many_points_are_never_rated(exam: [Part], preference: Points, rules: Rules) {
-  claim if rate(exam, preference, rules) returns _ {
+pub proof fn too_many_points_are_never_rated(parts: [Part], preference: Points, rules: Rules) {
+  claim if rate(parts, preference, rules) returns _ {
     preference <= rules.ceiling
       and if rules.preference_limit is :at_most(limit) { preference <= limit }
   }
@@ -166,20 +166,20 @@ pub proof fn too_many_points_are_never_listed(
 
 // Nobody is rated in an exam that they'd have failed even with the best scores that it accepts.
 pub proof fn a_rated_exam_can_be_passed(
-  exam: [Part],
+  parts: [Part],
   best: [Part],
   preference: Points,
   rules: Rules,
 ) {
-  require is_best_paper(best, exam, rules.ceiling)
-  claim if rate(exam, preference, rules) returns _ { rate(best, 0, rules).passed }
+  require is_best_paper(best, parts, rules.ceiling)
+  claim if rate(parts, preference, rules) returns _ { rate(best, 0, rules).passed }
 
-  rescoring.denominator_ignores_scores(exam, best)
-  if denominators.marks_denominator(exam) is some(common) {
-    rescoring.highest_ignores_scores(exam, best, common, rules.ceiling)
-    best_total_is_highest(best, exam, common, rules.ceiling)
+  rescoring.denominator_ignores_scores(parts, best)
+  if denominators.marks_denominator(parts) is some(common) {
+    rescoring.highest_ignores_scores(parts, best, common, rules.ceiling)
+    best_sum_is_highest(best, parts, common, rules.ceiling)
     if rate(best, 0, rules) returns rating {
-      passing_goes_by_total(rating, sums.total_score(best, common), common, 0, rules)
+      passing_goes_by_sum(rating, sums.score_sum(best, common), common, 0, rules)
     }
   }
 }
@@ -199,8 +199,8 @@ pub proof fn a_listed_exam_can_be_passed(
 }
 
 // Whether `best` is a result of the same exam, in which each score is the highest that's accepted.
-pub spec fn is_best_paper(best: [Part], exam: [Part], ceiling: Points) -> Bool {
-  rescoring.is_same_but_for_scores(best, exam)
+pub spec fn is_best_paper(best: [Part], parts: [Part], ceiling: Points) -> Bool {
+  rescoring.is_same_but_for_scores(best, parts)
     and ratings.are_within_maximums(best, ceiling)
     and every part in best {
       every score: Points {
@@ -212,43 +212,43 @@ pub spec fn is_best_paper(best: [Part], exam: [Part], ceiling: Points) -> Bool {
 
 // An exam is only refused as one that nobody could pass if all scores that it accepts fall short.
 pub proof fn a_passable_exam_is_in_reach(
-  exam: [Part],
+  parts: [Part],
   other: [Part],
   preference: Points,
   rules: Rules,
 ) {
-  require rescoring.is_same_but_for_scores(exam, other),
+  require rescoring.is_same_but_for_scores(parts, other),
     ratings.are_within_maximums(other, rules.ceiling)
-  claim if rate(exam, preference, rules) fails :mark_out_of_reach {
-    denominators.marks_denominator(exam) is some(common)
-      and sums.total_score(other, common) < rules.passing_mark.units * common
+  claim if rate(parts, preference, rules) fails :mark_out_of_reach {
+    denominators.marks_denominator(parts) is some(common)
+      and sums.score_sum(other, common) < rules.passing_mark.units * common
   }
 
-  if denominators.marks_denominator(exam) is some(common) {
-    rescoring.highest_ignores_scores(exam, other, common, rules.ceiling)
-    total_is_within_highest(other, common, rules.ceiling)
+  if denominators.marks_denominator(parts) is some(common) {
+    rescoring.highest_ignores_scores(parts, other, common, rules.ceiling)
+    score_sum_is_within_highest(other, common, rules.ceiling)
   }
 }
 
 // Nobody fails whose rating reaches the ceiling before any points are added.
-pub proof fn reaching_the_ceiling_passes(exam: [Part], preference: Points, rules: Rules) {
-  claim if rate(exam, preference, rules) returns rating {
+pub proof fn reaching_the_ceiling_passes(parts: [Part], preference: Points, rules: Rules) {
+  claim if rate(parts, preference, rules) returns rating {
     rating.passed or rating.unaugmented.truncated < rules.ceiling
   }
 }
 
 // An unaugmented rating is only ever above the ceiling if a part with no total allows extra credit.
-pub proof fn only_extra_credit_tops_the_ceiling(exam: [Part], preference: Points, rules: Rules) {
-  require every part in exam {
+pub proof fn only_extra_credit_tops_the_ceiling(parts: [Part], preference: Points, rules: Rules) {
+  require every part in parts {
     not (part.marked is :in_points and part.maximum is some(stated) and stated > rules.ceiling)
   }
 
-  claim if rate(exam, preference, rules) returns rating {
+  claim if rate(parts, preference, rules) returns rating {
     rating.unaugmented.dividend() <= rules.ceiling.units * rating.unaugmented.divisor
   }
 
-  if rate(exam, preference, rules) returns _ {
-    rating_is_among_the_scores(exam, 0, rules.ceiling, preference, rules)
+  if rate(parts, preference, rules) returns _ {
+    rating_is_among_the_scores(parts, 0, rules.ceiling, preference, rules)
   }
 }
 
@@ -277,7 +277,7 @@ pub proof fn order_is_ignored(a: [Part], b: [Part], preference: Points, rules: R
   if rate(a, preference, rules) returns rating
       and rate(b, preference, rules) returns other
       and denominators.marks_denominator(a) is some(common) {
-    spec sum = sums.total_score(a, common)
+    spec sum = sums.score_sum(a, common)
     equal_quotients(rating.unaugmented, other.unaugmented, sum, common, sum, common)
   }
 }
@@ -294,11 +294,11 @@ pub proof fn spelling_is_ignored(a: [Part], b: [Part], preference: Points, rules
   }
 
   ratings_agree(a, b, preference, rules)
-  if denominators.common_denominator(a) is some(common_a)
-      and denominators.common_denominator(b) is some(common_b) {
-    weights_ignore_spelling(a, b, common_a, common_b)
-    if sums.total_weight(a, common_a) == common_a {
-      cancel(sums.total_weight(b, common_b), common_b, common_a)
+  if denominators.weights_denominator(a) is some(whole_a)
+      and denominators.weights_denominator(b) is some(whole_b) {
+    weights_ignore_spelling(a, b, whole_a, whole_b)
+    if sums.weight_sum(a, whole_a) == whole_a {
+      cancel(sums.weight_sum(b, whole_b), whole_b, whole_a)
     }
   }
 
@@ -338,68 +338,68 @@ pub proof fn only_the_share_counts(a: [Part], b: [Part], preference: Points, rul
 }
 
 // An exam that states no total is rated and refused by just the rules that aren't about totals.
-pub proof fn no_total_changes_nothing(exam: [Part], preference: Points, rules: Rules) {
-  require every part in exam { part.marked is :in_points }
+pub proof fn no_total_changes_nothing(parts: [Part], preference: Points, rules: Rules) {
+  require every part in parts { part.marked is :in_points }
   claim if rules.ceiling.units % rules.rounding.step() != 0 {
-    rate(exam, preference, rules) fails :ceiling_needs_rounding
-  } else if denominators.common_denominator(exam) is some(common) {
-    if sums.total_weight(exam, common) < common {
-      rate(exam, preference, rules) fails :weights_below_one
-    } else if sums.total_weight(exam, common) > common {
-      rate(exam, preference, rules) fails :weights_above_one
+    rate(parts, preference, rules) fails :ceiling_needs_rounding
+  } else if denominators.weights_denominator(parts) is some(whole) {
+    if sums.weight_sum(parts, whole) < whole {
+      rate(parts, preference, rules) fails :weights_below_one
+    } else if sums.weight_sum(parts, whole) > whole {
+      rate(parts, preference, rules) fails :weights_above_one
     } else if rules.passing_mark > rules.ceiling {
-      rate(exam, preference, rules) fails :mark_above_ceiling
-    } else if exam.sum(part => (part.maximum else rules.ceiling).units * part.weight.over(common))
-        < rules.passing_mark.units * common {
-      rate(exam, preference, rules) fails :mark_out_of_reach
-    } else if any part in exam { part.score > (part.maximum else rules.ceiling) } {
-      rate(exam, preference, rules) fails :score_above_maximum
+      rate(parts, preference, rules) fails :mark_above_ceiling
+    } else if parts.sum(part => (part.maximum else rules.ceiling).units * part.weight.over(whole))
+        < rules.passing_mark.units * whole {
+      rate(parts, preference, rules) fails :mark_out_of_reach
+    } else if any part in parts { part.score > (part.maximum else rules.ceiling) } {
+      rate(parts, preference, rules) fails :score_above_maximum
     } else if not ratings.is_within_limit(preference, rules) {
-      rate(exam, preference, rules) fails :preference_above_limit
+      rate(parts, preference, rules) fails :preference_above_limit
     } else {
-      rate(exam, preference, rules) returns rating
+      rate(parts, preference, rules) returns rating
         and rating.unaugmented.is_quotient(
-          exam.sum(part => part.score.units * part.weight.over(common)),
-          common,
+          parts.sum(part => part.score.units * part.weight.over(whole)),
+          whole,
         )
     }
   } else {
-    rate(exam, preference, rules) fails :denominator_too_large
+    rate(parts, preference, rules) fails :denominator_too_large
   }
 
-  denominators.without_totals_denominators_agree(exam)
-  if denominators.common_denominator(exam) is some(common) {
+  denominators.without_totals_denominators_agree(parts)
+  if denominators.weights_denominator(parts) is some(whole) {
     sum_same(
-      exam,
-      part => part.score.units * part.mark_over(common),
-      part => part.score.units * part.weight.over(common),
+      parts,
+      part => part.score.units * part.mark_over(whole),
+      part => part.score.units * part.weight.over(whole),
     )
     sum_same(
-      exam,
-      part => part.highest_score(rules.ceiling).units * part.mark_over(common),
-      part => (part.maximum else rules.ceiling).units * part.weight.over(common),
+      parts,
+      part => part.highest_score(rules.ceiling).units * part.mark_over(whole),
+      part => (part.maximum else rules.ceiling).units * part.weight.over(whole),
     )
   }
 }
 
 // No preference within the limit decides who passes, or changes anything for a candidate who fails.
-pub proof fn points_never_rescue(exam: [Part], preference: Points, rules: Rules) {
+pub proof fn points_never_rescue(parts: [Part], preference: Points, rules: Rules) {
   require ratings.is_within_limit(preference, rules)
-  claim if rate(exam, 0, rules) returns plain {
-    rate(exam, preference, rules).passed == plain.passed
-      and (plain.passed or rate(exam, preference, rules) == plain)
+  claim if rate(parts, 0, rules) returns plain {
+    rate(parts, preference, rules).passed == plain.passed
+      and (plain.passed or rate(parts, preference, rules) == plain)
   }
 }
 
 // Nobody is worse off for having more preference points, up to the limit, whatever the rounding and
 // the ceiling do.
-pub proof fn points_never_hurt(exam: [Part], fewer: Points, more: Points, rules: Rules) {
+pub proof fn points_never_hurt(parts: [Part], fewer: Points, more: Points, rules: Rules) {
   require fewer <= more, ratings.is_within_limit(more, rules)
-  claim if rate(exam, fewer, rules) returns lower {
-    lower.augmented <= rate(exam, more, rules).augmented
+  claim if rate(parts, fewer, rules) returns lower {
+    lower.augmented <= rate(parts, more, rules).augmented
   }
 
-  if rate(exam, fewer, rules) returns lower and rate(exam, more, rules) returns higher {
+  if rate(parts, fewer, rules) returns lower and rate(parts, more, rules) returns higher {
     spec divisor = lower.unaugmented.divisor
     spec low = lower.total(fewer, rules)
     spec high = higher.total(more, rules)
@@ -411,45 +411,49 @@ pub proof fn points_never_hurt(exam: [Part], fewer: Points, more: Points, rules:
 // A rating is an average, so it's never below what all of the scores count as, or above that. In
 // particular, the same score in every part is that rating, whatever the weights are.
 pub proof fn rating_is_among_the_scores(
-  exam: [Part],
+  parts: [Part],
   lowest: Points,
   highest: Points,
   preference: Points,
   rules: Rules,
 ) {
-  require every part in exam {
+  require every part in parts {
     lowest.units * part.out_of() <= 100 * part.score.units <= highest.units * part.out_of()
   }
 
-  claim if rate(exam, preference, rules) returns rating {
+  claim if rate(parts, preference, rules) returns rating {
     lowest.units * rating.unaugmented.divisor
       <= rating.unaugmented.dividend()
       <= highest.units * rating.unaugmented.divisor
   }
 
-  rating_is_between(exam, lowest.units, highest.units, 1, preference, rules)
+  rating_is_between(parts, lowest.units, highest.units, 1, preference, rules)
 }
 
 // Whoever's score counts as at least the mark in every part passes, and whoever's counts as less in
 // every part fails.
-pub proof fn a_clear_result_stands(exam: [Part], preference: Points, rules: Rules) {
-  spec mark = rules.passing_mark.units
+pub proof fn a_clear_result_stands(parts: [Part], preference: Points, rules: Rules) {
+  spec passing_mark = rules.passing_mark.units
 
-  claim if rate(exam, preference, rules) returns rating {
-    if every part in exam { 100 * part.score.units >= mark * part.out_of() } { rating.passed }
+  claim if rate(parts, preference, rules) returns rating {
+    if every part in parts { 100 * part.score.units >= passing_mark * part.out_of() } {
+      rating.passed
+    }
   }
 
-  claim if rate(exam, preference, rules) returns rating {
-    if every part in exam { 100 * part.score.units < mark * part.out_of() } { not rating.passed }
+  claim if rate(parts, preference, rules) returns rating {
+    if every part in parts { 100 * part.score.units < passing_mark * part.out_of() } {
+      not rating.passed
+    }
   }
 
-  if every part in exam { 100 * part.score.units >= mark * part.out_of() } {
-    rating_is_between(exam, mark, 100 * Int.max_value(), 1, preference, rules)
+  if every part in parts { 100 * part.score.units >= passing_mark * part.out_of() } {
+    rating_is_between(parts, passing_mark, 100 * Int.max_value(), 1, preference, rules)
   }
 
   // A percentage that's under the mark is under it by at least a millionth of a millionth.
-  if every part in exam { 100 * part.score.units < mark * part.out_of() } {
-    rating_is_between(exam, 0, mark * 1_000_000 - 1, 1_000_000, preference, rules)
+  if every part in parts { 100 * part.score.units < passing_mark * part.out_of() } {
+    rating_is_between(parts, 0, passing_mark * 1_000_000 - 1, 1_000_000, preference, rules)
   }
 }
 
@@ -479,10 +483,10 @@ pub proof fn better_scores_never_hurt(
     rescoring.highest_ignores_scores(worse, better, common, rules.ceiling)
   }
 
-  sum_keeps_order(worse, better, preference, preference, rules)
+  unaugmented_keeps_order(worse, better, preference, preference, rules)
   if rate(worse, preference, rules) returns lower
       and rate(better, preference, rules) returns higher {
-    finals_keep_order(lower, higher, preference, rules)
+    augmented_keeps_order(lower, higher, preference, rules)
   }
 }
 
@@ -495,18 +499,18 @@ pub spec fn is_no_better(a: [Part], b: [Part]) -> Bool {
 
 // Nobody is told that they passed and then given a rating below the mark, provided that the mark
 // needs no rounding.
-pub proof fn a_pass_reads_as_one(exam: [Part], preference: Points, rules: Rules) {
+pub proof fn a_pass_reads_as_one(parts: [Part], preference: Points, rules: Rules) {
   require rules.passing_mark.units % rules.rounding.step() == 0
-  claim if rate(exam, preference, rules) returns rating {
+  claim if rate(parts, preference, rules) returns rating {
     not rating.passed or rating.augmented >= rules.passing_mark
   }
 }
 
 // The final rating that a candidate is shown is the one that they got, to just the rule's places.
-pub proof fn a_rating_prints_as_it_is(exam: [Part], preference: Points, rules: Rules) {
+pub proof fn a_rating_prints_as_it_is(parts: [Part], preference: Points, rules: Rules) {
   spec rule = rules.rounding
 
-  claim if rate(exam, preference, rules) returns rating {
+  claim if rate(parts, preference, rules) returns rating {
     rating.augmented.units % rule.step() == 0
       and rule.format(rating.augmented)
         == fixed_point_text(rating.augmented.units / rule.step(), rule.places)

@@ -21,8 +21,8 @@ pub data Entry { rank: Int, id: Text, rating: Rating }
 data Standing { rated: Rated, amounts: List<ExactPoints> }
 
 // Whether an exam of this many parts has the part that's picked, if one is.
-internal fn TieBreak.fits(self, parts: Int) -> Bool {
-  if self is :score(at) { 0 <= at < parts } else { true }
+internal fn TieBreak.fits(self, part_count: Int) -> Bool {
+  if self is :score(at) { 0 <= at < part_count } else { true }
 }
 
 pub spec fn has_picked_scores(rated: Rated, tie_breaks: [TieBreak]) -> Bool {

@@ -68,7 +68,7 @@ pub fn rate(parts: [Part], preference: Points, rules: Rules) -> Rating fails Pro
   } else {
     succeeds
       and check_exam(parts, rules) returns common
-      and result.unaugmented.is_quotient(sums.total_score(parts, common), common)
+      and result.unaugmented.is_quotient(sums.score_sum(parts, common), common)
   }
 
   claim if succeeds { result.follows(preference, rules) }
@@ -148,7 +148,8 @@ pub spec fn Rating.follows(self, preference: Points, rules: Rules) -> Bool {
     and rules.rounding.gives(@augmented, total, divisor)
 }
 
-// The final rating before it's rounded, in millionths times the unaugmented rating's divisor.
+// The final rating before it's rounded, in millionths times the unaugmented rating's divisor. It
+// has nothing to do with a part's Total, but keeps its name because callers' claims may use it.
 pub spec fn Rating.total(self, preference: Points, rules: Rules) -> Int {
   divisor = @unaugmented.divisor
   earned = if @passed { preference.units * divisor } else { 0 }

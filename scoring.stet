@@ -79,7 +79,7 @@ pub fn Weight.of(numerator: Int, denominator: Int) -> Weight? {
 }
 
 // The weight, as a numerator over a multiple of its own denominator.
-pub spec fn Weight.over(self, common: Int) -> Int { @numerator * (common / @denominator) }
+pub spec fn Weight.over(self, multiple: Int) -> Int { @numerator * (multiple / @denominator) }
 
 // A score counts as its percentage of this, which for a part with no total is the score itself.
 pub spec fn Part.out_of(self) -> Int {

@@ -3,23 +3,23 @@
 part proofs/averaging, proofs/overflow
 
 import u128
-import ./denominators { common_denominator, is_common_denominator, suits_all }
+import ./denominators { is_marks_denominator, is_weights_denominator, weights_denominator }
 import ./exact { ExactPoints, Points }
 import ./scoring { Part }
 
-// The sum of the weights, as a numerator over a common denominator.
-pub spec fn total_weight(parts: [Part], common: Int) -> Int {
-  parts.sum(part => part.weight.over(common))
+// The sum of the weights, as a numerator over `whole`.
+pub spec fn weight_sum(parts: [Part], whole: Int) -> Int {
+  parts.sum(part => part.weight.over(whole))
 }
 
 // The sum of what each score counts as times its weight, in millionths, as a numerator over a
 // denominator that suits all of the parts.
-pub spec fn total_score(parts: [Part], common: Int) -> Int {
+pub spec fn score_sum(parts: [Part], common: Int) -> Int {
   parts.sum(part => part.score.units * part.mark_over(common))
 }
 
-// What `total_score` would be with every score at its part's maximum.
-pub spec fn highest_total(parts: [Part], common: Int, ceiling: Points) -> Int {
+// What `score_sum` would be with every score at its part's maximum.
+pub spec fn highest_sum(parts: [Part], common: Int, ceiling: Points) -> Int {
   parts.sum(part => part.highest_score(ceiling).units * part.mark_over(common))
 }
 
@@ -27,17 +27,17 @@ pub spec fn highest_total(parts: [Part], common: Int, ceiling: Points) -> Int {
 // pass over the parts, it also returns whether any states a total.
 pub fn add_weights(parts: [Part], whole: Int) -> (Int, Bool)? {
   proved require whole >= 1
-  claim if total_weight(parts, whole) > whole {
+  claim if weight_sum(parts, whole) > whole {
     result is none
   } else {
     result is some((sum, has_total))
-      and sum == total_weight(parts, whole)
+      and sum == weight_sum(parts, whole)
       and has_total == any part in parts { part.marked is :out_of(_) }
   }
 
   var sum = 0, has_total = false
   for at, part in parts {
-    invariant 0 <= sum <= whole and sum == total_weight(parts[..at], whole)
+    invariant 0 <= sum <= whole and sum == weight_sum(parts[..at], whole)
     invariant has_total == any earlier in parts[..at] { earlier.marked is :out_of(_) }
 
     share = part.weight.numerator * (whole / part.weight.denominator)
@@ -49,14 +49,14 @@ pub fn add_weights(parts: [Part], whole: Int) -> (Int, Bool)? {
   (sum, has_total)
 }
 
-// Whether a candidate with every score at its part's maximum would meet the mark.
-pub fn can_reach(parts: [Part], common: Int, mark: Points, ceiling: Points) -> Bool {
-  proved require suits_all(parts, common)
-  claim result == (highest_total(parts, common, ceiling) >= mark.units * common)
+// Whether a candidate with every score at its part's maximum would meet the passing mark.
+pub fn can_be_passed(parts: [Part], common: Int, passing_mark: Points, ceiling: Points) -> Bool {
+  proved require is_marks_denominator(parts, common)
+  claim result == (highest_sum(parts, common, ceiling) >= passing_mark.units * common)
 
-  var needed = i128(mark.units) * common
+  var needed = i128(passing_mark.units) * common
   for at, part in parts {
-    invariant needed == mark.units * common - highest_total(parts[..at], common, ceiling)
+    invariant needed == passing_mark.units * common - highest_sum(parts[..at], common, ceiling)
 
     proof later_parts_only_add(parts, at, common, ceiling)
     if needed <= 0 { return true }
@@ -70,19 +70,19 @@ pub fn can_reach(parts: [Part], common: Int, mark: Points, ceiling: Points) -> B
 
 // Returns the sum of what each score counts as times its weight, or none if a score is above its
 // maximum.
-pub fn weighted_sum(parts: [Part], common: Int, ceiling: Points) -> ExactPoints? {
-  proved require common_denominator(parts) is some(whole) and total_weight(parts, whole) == whole
-  proved require suits_all(parts, common)
+pub fn add_scores(parts: [Part], common: Int, ceiling: Points) -> ExactPoints? {
+  proved require weights_denominator(parts) is some(whole) and weight_sum(parts, whole) == whole
+  proved require is_marks_denominator(parts, common)
   claim if any part in parts { part.is_above_maximum(ceiling) } {
     result is none
   } else {
-    result is some(sum) and sum.is_quotient(total_score(parts, common), common)
+    result is some(sum) and sum.is_quotient(score_sum(parts, common), common)
   }
 
   var sum = u128.zero
   for at, part in parts {
     // The running sum is exact at every step.
-    invariant sum.value() == total_score(parts[..at], common)
+    invariant sum.value() == score_sum(parts[..at], common)
     invariant sum.value() <= Int.max_value() * common
     invariant every earlier in parts[..at] { not earlier.is_above_maximum(ceiling) }
 

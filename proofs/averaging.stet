@@ -37,7 +37,7 @@ proof fn part_is_between(
   mul_monotonic(100 * part.score.units * scale, highest * part.out_of(), share)
 }
 
-pub proof fn total_is_between(
+pub proof fn score_sum_is_between(
   parts: [Part],
   lowest: Int,
   highest: Int,
@@ -45,21 +45,20 @@ pub proof fn total_is_between(
   common: Int,
   whole: Int,
 ) {
-  require suits_all(parts, common), is_common_denominator(parts, whole)
+  require is_marks_denominator(parts, common), is_weights_denominator(parts, whole)
   require every part in parts { part.counts_between(lowest, highest, scale) }
   decreases parts.size
-  claim lowest * total_weight(parts, whole) * common
-    <= total_score(parts, common) * scale * whole
-    <= highest * total_weight(parts, whole) * common
+  claim lowest * weight_sum(parts, whole) * common
+    <= score_sum(parts, common) * scale * whole
+    <= highest * weight_sum(parts, whole) * common
 
   if parts.size > 0 {
     spec last = parts.size - 1
-    total_is_between(parts[..last], lowest, highest, scale, common, whole)
+    score_sum_is_between(parts[..last], lowest, highest, scale, common, whole)
     part_is_between(parts[last], lowest, highest, scale, common, whole)
-    prove total_weight(parts, whole)
-      == total_weight(parts[..last], whole) + parts[last].weight.over(whole)
-    prove total_score(parts, common)
-      == total_score(parts[..last], common)
-        + parts[last].score.units * parts[last].mark_over(common)
+    prove weight_sum(parts, whole)
+      == weight_sum(parts[..last], whole) + parts[last].weight.over(whole)
+    prove score_sum(parts, common)
+      == score_sum(parts[..last], common) + parts[last].score.units * parts[last].mark_over(common)
   }
 }

@@ -6,11 +6,11 @@ part of denominators
 pub proof fn without_totals_denominators_agree(parts: [Part]) {
   require parts.size <= Size.max_items()
   claim if every part in parts { part.marked is :in_points } {
-    marks_denominator(parts) == common_denominator(parts)
+    marks_denominator(parts) == weights_denominator(parts)
   }
 
   if every part in parts { part.marked is :in_points } {
-    if common_denominator(parts) is some(whole) { prove suits_all(parts, whole) }
-    if marks_denominator(parts) is some(common) { prove is_common_denominator(parts, common) }
+    if weights_denominator(parts) is some(whole) { prove is_marks_denominator(parts, whole) }
+    if marks_denominator(parts) is some(common) { prove is_weights_denominator(parts, common) }
   }
 }

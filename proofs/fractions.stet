@@ -9,13 +9,13 @@ proof fn reduced_is_in_lowest_terms(numerator: Int, denominator: Int) {
     denominator / numerator.gcd(denominator),
   )
 
-  spec common = numerator.gcd(denominator)
+  spec shared = numerator.gcd(denominator)
   prove every factor: Int {
-    if factor > 1 and numerator / common % factor == 0 and denominator / common % factor == 0 {
+    if factor > 1 and numerator / shared % factor == 0 and denominator / shared % factor == 0 {
       false
     }
   } by {
-    prove common % (factor * common) == 0
+    prove shared % (factor * shared) == 0
   }
 }
 

@@ -35,7 +35,7 @@ proof fn rating_improves(
   spec better = roster.paper(exam, now.candidate)
   better_scores_never_hurt(worse, better, was.candidate.preference, rules)
   points_never_hurt(better, was.candidate.preference, now.candidate.preference, rules)
-  sum_keeps_order(worse, better, was.candidate.preference, now.candidate.preference, rules)
+  unaugmented_keeps_order(worse, better, was.candidate.preference, now.candidate.preference, rules)
   no_amount_falls(was, now, tie_breaks)
 }
 

@@ -6,7 +6,7 @@ proof fn sum_ignores_order(a: [Part], b: [Part], rules: Rules) {
   require is_permutation(a, b)
   claim if ratings.check_exam(a, rules) returns common {
     ratings.check_exam(b, rules) == common
-      and sums.total_score(a, common) == sums.total_score(b, common)
+      and sums.score_sum(a, common) == sums.score_sum(b, common)
   }
 
   claim if ratings.check_exam(a, rules) fails refusal { ratings.check_exam(b, rules) fails refusal }
@@ -20,18 +20,24 @@ proof fn sum_ignores_order(a: [Part], b: [Part], rules: Rules) {
 
 proof fn denominator_ignores_order(a: [Part], b: [Part]) {
   require is_permutation(a, b)
-  claim denominators.common_denominator(a) == denominators.common_denominator(b)
+  claim denominators.weights_denominator(a) == denominators.weights_denominator(b)
   claim denominators.marks_denominator(a) == denominators.marks_denominator(b)
 
   // Whatever suits one order suits the other, so the least is the same.
-  if denominators.marks_denominator(a) is some(common) { prove denominators.suits_all(b, common) }
-  if denominators.marks_denominator(b) is some(common) { prove denominators.suits_all(a, common) }
-  if denominators.common_denominator(a) is some(common) {
-    prove denominators.is_common_denominator(b, common)
+  if denominators.marks_denominator(a) is some(common) {
+    prove denominators.is_marks_denominator(b, common)
   }
 
-  if denominators.common_denominator(b) is some(common) {
-    prove denominators.is_common_denominator(a, common)
+  if denominators.marks_denominator(b) is some(common) {
+    prove denominators.is_marks_denominator(a, common)
+  }
+
+  if denominators.weights_denominator(a) is some(whole) {
+    prove denominators.is_weights_denominator(b, whole)
+  }
+
+  if denominators.weights_denominator(b) is some(whole) {
+    prove denominators.is_weights_denominator(a, whole)
   }
 }
 
@@ -59,9 +65,9 @@ proof fn ratings_agree(a: [Part], b: [Part], preference: Points, rules: Rules) {
     equal_quotients(
       rating.unaugmented,
       other.unaugmented,
-      sums.total_score(a, common_a),
+      sums.score_sum(a, common_a),
       common_a,
-      sums.total_score(b, common_b),
+      sums.score_sum(b, common_b),
       common_b,
     )
   }
@@ -69,19 +75,19 @@ proof fn ratings_agree(a: [Part], b: [Part], preference: Points, rules: Rules) {
 
 proof fn scores_agree(a: [Part], b: [Part], common_a: Int, common_b: Int) {
   require count_alike(a, b),
-    denominators.suits_all(a, common_a),
-    denominators.suits_all(b, common_b)
+    denominators.is_marks_denominator(a, common_a),
+    denominators.is_marks_denominator(b, common_b)
   decreases a.size
-  claim sums.total_score(a, common_a) * common_b == sums.total_score(b, common_b) * common_a
+  claim sums.score_sum(a, common_a) * common_b == sums.score_sum(b, common_b) * common_a
 
   if a.size > 0 {
     spec last = a.size - 1
     scores_agree(a[..last], b[..last], common_a, common_b)
     parts_agree(a[last], b[last], common_a, common_b)
-    prove sums.total_score(a, common_a)
-      == sums.total_score(a[..last], common_a) + a[last].score.units * a[last].mark_over(common_a)
-    prove sums.total_score(b, common_b)
-      == sums.total_score(b[..last], common_b) + b[last].score.units * b[last].mark_over(common_b)
+    prove sums.score_sum(a, common_a)
+      == sums.score_sum(a[..last], common_a) + a[last].score.units * a[last].mark_over(common_a)
+    prove sums.score_sum(b, common_b)
+      == sums.score_sum(b[..last], common_b) + b[last].score.units * b[last].mark_over(common_b)
   }
 }
 
@@ -117,28 +123,28 @@ proof fn equal_quotients(x: ExactPoints, y: ExactPoints, a: Int, b: Int, c: Int,
   exact.equal_values_are_equal(x, y)
 }
 
-proof fn weights_ignore_spelling(a: [Part], b: [Part], common_a: Int, common_b: Int) {
+proof fn weights_ignore_spelling(a: [Part], b: [Part], whole_a: Int, whole_b: Int) {
   require is_same_exam(a, b)
-  require denominators.is_common_denominator(a, common_a),
-    denominators.is_common_denominator(b, common_b)
+  require denominators.is_weights_denominator(a, whole_a),
+    denominators.is_weights_denominator(b, whole_b)
   decreases a.size
-  claim sums.total_weight(a, common_a) * common_b == sums.total_weight(b, common_b) * common_a
+  claim sums.weight_sum(a, whole_a) * whole_b == sums.weight_sum(b, whole_b) * whole_a
 
   if a.size > 0 {
     spec last = a.size - 1
-    weights_ignore_spelling(a[..last], b[..last], common_a, common_b)
-    share_ignores_spelling(a[last].weight, b[last].weight, common_a, common_b)
-    prove sums.total_weight(a, common_a)
-      == sums.total_weight(a[..last], common_a) + a[last].weight.over(common_a)
-    prove sums.total_weight(b, common_b)
-      == sums.total_weight(b[..last], common_b) + b[last].weight.over(common_b)
+    weights_ignore_spelling(a[..last], b[..last], whole_a, whole_b)
+    share_ignores_spelling(a[last].weight, b[last].weight, whole_a, whole_b)
+    prove sums.weight_sum(a, whole_a)
+      == sums.weight_sum(a[..last], whole_a) + a[last].weight.over(whole_a)
+    prove sums.weight_sum(b, whole_b)
+      == sums.weight_sum(b[..last], whole_b) + b[last].weight.over(whole_b)
   }
 }
 
-proof fn share_ignores_spelling(a: Weight, b: Weight, common_a: Int, common_b: Int) {
+proof fn share_ignores_spelling(a: Weight, b: Weight, whole_a: Int, whole_b: Int) {
   require a.numerator * b.denominator == b.numerator * a.denominator
-  require common_a % a.denominator == 0, common_b % b.denominator == 0
-  claim a.over(common_a) * common_b == b.over(common_b) * common_a
+  require whole_a % a.denominator == 0, whole_b % b.denominator == 0
+  claim a.over(whole_a) * whole_b == b.over(whole_b) * whole_a
 }
 
 proof fn rounding_keeps_order(
@@ -168,28 +174,28 @@ proof fn rounding_ignores_scale(
 }
 
 proof fn rating_is_between(
-  exam: [Part],
+  parts: [Part],
   lowest: Int,
   highest: Int,
   scale: Int,
   preference: Points,
   rules: Rules,
 ) {
-  require every part in exam { part.counts_between(lowest, highest, scale) }
-  claim if rate(exam, preference, rules) returns rating {
+  require every part in parts { part.counts_between(lowest, highest, scale) }
+  claim if rate(parts, preference, rules) returns rating {
     lowest * rating.unaugmented.divisor
       <= rating.unaugmented.dividend() * scale
       <= highest * rating.unaugmented.divisor
   }
 
-  if rate(exam, preference, rules) returns rating
-      and denominators.common_denominator(exam) is some(whole)
-      and denominators.marks_denominator(exam) is some(common) {
-    sums.total_is_between(exam, lowest, highest, scale, common, whole)
-    prove lowest * common <= sums.total_score(exam, common) * scale <= highest * common
+  if rate(parts, preference, rules) returns rating
+      and denominators.weights_denominator(parts) is some(whole)
+      and denominators.marks_denominator(parts) is some(common) {
+    sums.score_sum_is_between(parts, lowest, highest, scale, common, whole)
+    prove lowest * common <= sums.score_sum(parts, common) * scale <= highest * common
     quotient_is_between(
       rating.unaugmented,
-      sums.total_score(exam, common),
+      sums.score_sum(parts, common),
       common,
       lowest,
       highest,
@@ -211,12 +217,18 @@ proof fn quotient_is_between(
   claim lowest * amount.divisor <= amount.dividend() * scale <= highest * amount.divisor
 }
 
-proof fn total_keeps_order(a: [Part], b: [Part], common: Int) {
+proof fn score_sum_keeps_order(a: [Part], b: [Part], common: Int) {
   require common >= 1, is_no_better(a, b)
-  claim sums.total_score(a, common) <= sums.total_score(b, common)
+  claim sums.score_sum(a, common) <= sums.score_sum(b, common)
 }
 
-proof fn sum_keeps_order(a: [Part], b: [Part], points_a: Points, points_b: Points, rules: Rules) {
+proof fn unaugmented_keeps_order(
+  a: [Part],
+  b: [Part],
+  points_a: Points,
+  points_b: Points,
+  rules: Rules,
+) {
   require is_no_better(a, b)
   claim if rate(a, points_a, rules) returns low and rate(b, points_b, rules) returns high {
     low.unaugmented.dividend() * high.unaugmented.divisor
@@ -227,12 +239,12 @@ proof fn sum_keeps_order(a: [Part], b: [Part], points_a: Points, points_b: Point
   if rate(a, points_a, rules) returns low
       and rate(b, points_b, rules) returns high
       and denominators.marks_denominator(a) is some(common) {
-    total_keeps_order(a, b, common)
+    score_sum_keeps_order(a, b, common)
     quotients_keep_order(
       low.unaugmented,
       high.unaugmented,
-      sums.total_score(a, common),
-      sums.total_score(b, common),
+      sums.score_sum(a, common),
+      sums.score_sum(b, common),
       common,
     )
   }
@@ -243,7 +255,7 @@ proof fn quotients_keep_order(x: ExactPoints, y: ExactPoints, a: Int, b: Int, di
   claim x.dividend() * y.divisor <= y.dividend() * x.divisor
 }
 
-proof fn totals_keep_order(lower: Rating, higher: Rating, preference: Points, rules: Rules) {
+proof fn unrounded_keeps_order(lower: Rating, higher: Rating, preference: Points, rules: Rules) {
   spec low = lower.unaugmented
   spec high = higher.unaugmented
 
@@ -262,7 +274,7 @@ proof fn totals_keep_order(lower: Rating, higher: Rating, preference: Points, ru
   )
 }
 
-proof fn finals_keep_order(lower: Rating, higher: Rating, preference: Points, rules: Rules) {
+proof fn augmented_keeps_order(lower: Rating, higher: Rating, preference: Points, rules: Rules) {
   require lower.follows(preference, rules), higher.follows(preference, rules)
   require lower.unaugmented.dividend() * higher.unaugmented.divisor
     <= higher.unaugmented.dividend() * lower.unaugmented.divisor
@@ -272,9 +284,9 @@ proof fn finals_keep_order(lower: Rating, higher: Rating, preference: Points, ru
   spec high_divisor = higher.unaugmented.divisor
   spec low = lower.total(preference, rules)
   spec high = higher.total(preference, rules)
-  totals_keep_order(lower, higher, preference, rules)
+  unrounded_keeps_order(lower, higher, preference, rules)
 
-  // The two totals have different divisors, so each is scaled by the other's.
+  // The two unrounded ratings have different divisors, so each is scaled by the other's.
   rounding_ignores_scale(rules.rounding, lower.augmented, low, low_divisor, high_divisor)
 
   // Then both are over the same divisor, and can be compared.

@@ -2,29 +2,29 @@
 
 part of proved
 
-proof fn passing_goes_by_total(
+proof fn passing_goes_by_sum(
   rating: Rating,
-  total: Int,
+  sum: Int,
   common: Int,
   preference: Points,
   rules: Rules,
 ) {
   require common >= 1,
-    rating.unaugmented.is_quotient(total, common),
+    rating.unaugmented.is_quotient(sum, common),
     rating.follows(preference, rules)
-  claim rating.passed == (total >= rules.passing_mark.units * common)
+  claim rating.passed == (sum >= rules.passing_mark.units * common)
 }
 
-proof fn total_is_within_highest(exam: [Part], common: Int, ceiling: Points) {
-  require common >= 1, ratings.are_within_maximums(exam, ceiling)
-  claim sums.total_score(exam, common) <= sums.highest_total(exam, common, ceiling)
+proof fn score_sum_is_within_highest(parts: [Part], common: Int, ceiling: Points) {
+  require common >= 1, ratings.are_within_maximums(parts, ceiling)
+  claim sums.score_sum(parts, common) <= sums.highest_sum(parts, common, ceiling)
 
-  prove every part in exam { part.score <= part.highest_score(ceiling) }
+  prove every part in parts { part.score <= part.highest_score(ceiling) }
 }
 
-proof fn best_total_is_highest(best: [Part], exam: [Part], common: Int, ceiling: Points) {
-  require common >= 1, is_best_paper(best, exam, ceiling)
-  claim sums.total_score(best, common) == sums.highest_total(best, common, ceiling)
+proof fn best_sum_is_highest(best: [Part], parts: [Part], common: Int, ceiling: Points) {
+  require common >= 1, is_best_paper(best, parts, ceiling)
+  claim sums.score_sum(best, common) == sums.highest_sum(best, common, ceiling)
 
   prove every part in best { part.score == part.highest_score(ceiling) }
 }
@@ -34,55 +34,55 @@ proof fn a_pass_keeps_the_mark_in_reach(a: [Part], b: [Part], preference: Points
   claim if rate(a, preference, rules) returns rating
       and rating.passed
       and denominators.marks_denominator(a) is some(common) {
-    sums.highest_total(b, common, rules.ceiling) >= rules.passing_mark.units * common
+    sums.highest_sum(b, common, rules.ceiling) >= rules.passing_mark.units * common
   }
 
   if rate(a, preference, rules) returns rating
       and denominators.marks_denominator(a) is some(common) {
-    passing_goes_by_total(rating, sums.total_score(a, common), common, preference, rules)
-    total_keeps_order(a, b, common)
-    total_is_within_highest(b, common, rules.ceiling)
+    passing_goes_by_sum(rating, sums.score_sum(a, common), common, preference, rules)
+    score_sum_keeps_order(a, b, common)
+    score_sum_is_within_highest(b, common, rules.ceiling)
   }
 }
 
-spec fn at_maximums(exam: [Part], ceiling: Points) -> [Part] {
-  exam.map(part => Part { ..part, score: part.highest_score(ceiling) })
+spec fn at_maximums(parts: [Part], ceiling: Points) -> [Part] {
+  parts.map(part => Part { ..part, score: part.highest_score(ceiling) })
 }
 
-proof fn highest_is_a_total(exam: [Part], common: Int, ceiling: Points) {
-  require denominators.suits_all(exam, common)
-  claim denominators.suits_all(at_maximums(exam, ceiling), common)
-  claim sums.highest_total(exam, common, ceiling)
-    == sums.total_score(at_maximums(exam, ceiling), common)
+proof fn highest_is_a_score_sum(parts: [Part], common: Int, ceiling: Points) {
+  require denominators.is_marks_denominator(parts, common)
+  claim denominators.is_marks_denominator(at_maximums(parts, ceiling), common)
+  claim sums.highest_sum(parts, common, ceiling)
+    == sums.score_sum(at_maximums(parts, ceiling), common)
 }
 
-proof fn full_marks_are_highest(exam: [Part], common: Int, ceiling: Points) {
-  require denominators.common_denominator(exam) is some(whole)
-    and sums.total_weight(exam, whole) == whole
-  require denominators.suits_all(exam, common)
-  require every part in exam { part.marked is :out_of(_) and part.maximum is none }
-  claim sums.highest_total(exam, common, ceiling) >= 100_000_000 * common
+proof fn full_marks_are_highest(parts: [Part], common: Int, ceiling: Points) {
+  require denominators.weights_denominator(parts) is some(whole)
+    and sums.weight_sum(parts, whole) == whole
+  require denominators.is_marks_denominator(parts, common)
+  require every part in parts { part.marked is :out_of(_) and part.maximum is none }
+  claim sums.highest_sum(parts, common, ceiling) >= 100_000_000 * common
 
-  spec best = at_maximums(exam, ceiling)
-  highest_is_a_total(exam, common, ceiling)
-  if denominators.common_denominator(exam) is some(whole) {
-    prove sums.total_weight(best, whole) == sums.total_weight(exam, whole)
-    sums.total_is_between(best, 100_000_000, 100_000_000, 1, common, whole)
+  spec best = at_maximums(parts, ceiling)
+  highest_is_a_score_sum(parts, common, ceiling)
+  if denominators.weights_denominator(parts) is some(whole) {
+    prove sums.weight_sum(best, whole) == sums.weight_sum(parts, whole)
+    sums.score_sum_is_between(best, 100_000_000, 100_000_000, 1, common, whole)
   }
 }
 
 proof fn reach_ignores_spelling(a: [Part], b: [Part], common_a: Int, common_b: Int, rules: Rules) {
-  spec mark = rules.passing_mark.units
+  spec passing_mark = rules.passing_mark.units
 
   require is_same_exam(a, b),
-    denominators.suits_all(a, common_a),
-    denominators.suits_all(b, common_b)
+    denominators.is_marks_denominator(a, common_a),
+    denominators.is_marks_denominator(b, common_b)
 
-  claim if sums.highest_total(a, common_a, rules.ceiling) >= mark * common_a {
-    sums.highest_total(b, common_b, rules.ceiling) >= mark * common_b
+  claim if sums.highest_sum(a, common_a, rules.ceiling) >= passing_mark * common_a {
+    sums.highest_sum(b, common_b, rules.ceiling) >= passing_mark * common_b
   }
 
-  highest_is_a_total(a, common_a, rules.ceiling)
-  highest_is_a_total(b, common_b, rules.ceiling)
+  highest_is_a_score_sum(a, common_a, rules.ceiling)
+  highest_is_a_score_sum(b, common_b, rules.ceiling)
   scores_agree(at_maximums(a, rules.ceiling), at_maximums(b, rules.ceiling), common_a, common_b)
 }

@@ -1,9 +1,9 @@
 // Why the scores decide neither an exam's denominators nor its highest sum.
 
-import ../denominators { common_denominator, is_common_denominator, marks_denominator }
+import ../denominators { is_weights_denominator, marks_denominator, weights_denominator }
 import ../exact { Points }
 import ../scoring { Part }
-import ../sums { highest_total, total_weight }
+import ../sums { highest_sum, weight_sum }
 
 // Whether the parts have the same weights and totals.
 pub spec fn are_set_alike(a: [Part], b: [Part]) -> Bool {
@@ -17,13 +17,11 @@ pub spec fn are_set_alike(a: [Part], b: [Part]) -> Bool {
 pub proof fn denominator_ignores_scores(a: [Part], b: [Part]) {
   require a.size <= Size.max_items(), are_set_alike(a, b)
   claim marks_denominator(a) == marks_denominator(b)
-  claim common_denominator(a) == common_denominator(b)
-  claim if common_denominator(a) is some(common) {
-    total_weight(a, common) == total_weight(b, common)
-  }
+  claim weights_denominator(a) == weights_denominator(b)
+  claim if weights_denominator(a) is some(whole) { weight_sum(a, whole) == weight_sum(b, whole) }
 
-  if common_denominator(a) is some(common) { prove is_common_denominator(b, common) }
-  if common_denominator(b) is some(common) { prove is_common_denominator(a, common) }
+  if weights_denominator(a) is some(whole) { prove is_weights_denominator(b, whole) }
+  if weights_denominator(b) is some(whole) { prove is_weights_denominator(a, whole) }
 }
 
 // Whether the parts have the same weights, totals and maximums.
@@ -33,5 +31,5 @@ pub spec fn is_same_but_for_scores(a: [Part], b: [Part]) -> Bool {
 
 pub proof fn highest_ignores_scores(a: [Part], b: [Part], common: Int, ceiling: Points) {
   require common >= 1, is_same_but_for_scores(a, b)
-  claim highest_total(a, common, ceiling) == highest_total(b, common, ceiling)
+  claim highest_sum(a, common, ceiling) == highest_sum(b, common, ceiling)
 }

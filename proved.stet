@@ -8,7 +8,7 @@ must be proved
 import ./denominators
 import ./eligible { Candidate, EligibleList, Entry, ExamPart, TieBreak, make_list }
 import ./exact
-import ./proofs/rescoring
+import ./papers
 import ./ranking
 import ./ratings { ExactPoints, Part, Points, Rating, Rounding, Rules, Total, Weight, rate }
 import ./roster { Rated }
@@ -174,9 +174,9 @@ pub proof fn a_rated_exam_can_be_passed(
   require is_best_paper(best, parts, rules.ceiling)
   claim if rate(parts, preference, rules) returns _ { rate(best, 0, rules).passed }
 
-  rescoring.denominator_ignores_scores(parts, best)
+  papers.denominator_ignores_scores(parts, best)
   if denominators.marks_denominator(parts) is some(common) {
-    rescoring.highest_ignores_scores(parts, best, common, rules.ceiling)
+    papers.highest_ignores_scores(parts, best, common, rules.ceiling)
     best_sum_is_highest(best, parts, common, rules.ceiling)
     if rate(best, 0, rules) returns rating {
       passing_goes_by_sum(rating, sums.score_sum(best, common), common, 0, rules)
@@ -200,7 +200,7 @@ pub proof fn a_listed_exam_can_be_passed(
 
 // Whether `best` is a result of the same exam, in which each score is the highest that's accepted.
 pub spec fn is_best_paper(best: [Part], parts: [Part], ceiling: Points) -> Bool {
-  rescoring.is_same_but_for_scores(best, parts)
+  papers.differ_only_in_scores(best, parts)
     and ratings.are_within_maximums(best, ceiling)
     and every part in best {
       every score: Points {
@@ -217,7 +217,7 @@ pub proof fn a_passable_exam_is_in_reach(
   preference: Points,
   rules: Rules,
 ) {
-  require rescoring.is_same_but_for_scores(parts, other),
+  require papers.differ_only_in_scores(parts, other),
     ratings.are_within_maximums(other, rules.ceiling)
   claim if rate(parts, preference, rules) fails :mark_out_of_reach {
     denominators.marks_denominator(parts) is some(common)
@@ -225,7 +225,7 @@ pub proof fn a_passable_exam_is_in_reach(
   }
 
   if denominators.marks_denominator(parts) is some(common) {
-    rescoring.highest_ignores_scores(parts, other, common, rules.ceiling)
+    papers.highest_ignores_scores(parts, other, common, rules.ceiling)
     score_sum_is_within_highest(other, common, rules.ceiling)
   }
 }
@@ -262,7 +262,7 @@ pub proof fn a_maximum_is_only_a_limit(a: [Part], b: [Part], preference: Points,
       or rate(b, preference, rules) == rating
   }
 
-  rescoring.denominator_ignores_scores(a, b)
+  papers.denominator_ignores_scores(a, b)
   a_pass_keeps_the_mark_in_reach(a, b, preference, rules)
   ratings_agree(a, b, preference, rules)
 }
@@ -285,7 +285,7 @@ pub proof fn order_is_ignored(a: [Part], b: [Part], preference: Points, rules: R
 // Staff who write a weight as 30/100 get the same rating as those who write 3/10. One of them may
 // be refused instead, but only for denominators that are too large.
 pub proof fn spelling_is_ignored(a: [Part], b: [Part], preference: Points, rules: Rules) {
-  require is_same_exam(a, b)
+  require papers.differ_only_in_spelling(a, b)
   claim if rate(a, preference, rules) returns rating {
     rate(b, preference, rules) fails :denominator_too_large
       or (rate(b, preference, rules) fails :totals_too_varied
@@ -307,17 +307,6 @@ pub proof fn spelling_is_ignored(a: [Part], b: [Part], preference: Points, rules
   if denominators.marks_denominator(a) is some(common_a)
       and denominators.marks_denominator(b) is some(common_b) {
     reach_ignores_spelling(a, b, common_a, common_b, rules)
-  }
-}
-
-// Whether the scores, maximums and totals are the same, and the weights have the same values.
-pub spec fn is_same_exam(a: [Part], b: [Part]) -> Bool {
-  a.size == b.size and every at in 0..a.size {
-    a[at].score == b[at].score
-      and a[at].maximum == b[at].maximum
-      and a[at].marked == b[at].marked
-      and a[at].weight.numerator * b[at].weight.denominator
-        == b[at].weight.numerator * a[at].weight.denominator
   }
 }
 
@@ -465,35 +454,29 @@ pub proof fn better_scores_never_hurt(
   preference: Points,
   rules: Rules,
 ) {
-  require is_no_better(worse, better), ratings.are_within_maximums(better, rules.ceiling)
+  require papers.differ_only_in_raised_scores_and_maximums(worse, better),
+    ratings.are_within_maximums(better, rules.ceiling)
   claim if rate(worse, preference, rules) returns lower {
     if rate(better, preference, rules) fails :mark_out_of_reach {
       // It takes a change of maximum as well, and doesn't cost a pass.
-      not rescoring.is_same_but_for_scores(worse, better) and not lower.passed
+      not papers.differ_only_in_scores(worse, better) and not lower.passed
     } else {
       lower.augmented <= rate(better, preference, rules).augmented
         and (not lower.passed or rate(better, preference, rules).passed)
     }
   }
 
-  rescoring.denominator_ignores_scores(worse, better)
+  papers.denominator_ignores_scores(worse, better)
   a_pass_keeps_the_mark_in_reach(worse, better, preference, rules)
-  if rescoring.is_same_but_for_scores(worse, better)
+  if papers.differ_only_in_scores(worse, better)
       and denominators.marks_denominator(worse) is some(common) {
-    rescoring.highest_ignores_scores(worse, better, common, rules.ceiling)
+    papers.highest_ignores_scores(worse, better, common, rules.ceiling)
   }
 
   unaugmented_keeps_order(worse, better, preference, preference, rules)
   if rate(worse, preference, rules) returns lower
       and rate(better, preference, rules) returns higher {
     augmented_keeps_order(lower, higher, preference, rules)
-  }
-}
-
-// Whether these are results of the same exam, and no score in `a` is above the one in `b`.
-pub spec fn is_no_better(a: [Part], b: [Part]) -> Bool {
-  a.size == b.size and every at in 0..a.size {
-    a[at].weight == b[at].weight and a[at].marked == b[at].marked and a[at].score <= b[at].score
   }
 }
 

@@ -1,9 +1,8 @@
 // Rates all of the candidates who sat an exam, or none of them.
 
-part proofs/papers
+part proofs/faults
 
-import ./denominators
-import ./proofs/rescoring
+import ./papers
 import ./ratings { Marking, Part, Points, Rating, Rules, Weight }
 import ./refusals { Fault, ListProblem, Reason }
 
@@ -134,7 +133,12 @@ pub fn rate_all(exam: [ExamPart], candidates: [Candidate], rules: Rules) -> List
     invariant rated.size == at and every i in 0..at { rated[i].candidate == sorted[i] }
 
     scored = paper(exam, candidate)
-    proof scores_decide_no_other_refusal(blank_paper(exam), scored, candidate.preference, rules)
+    proof papers.scores_decide_no_other_refusal(
+      blank_paper(exam),
+      scored,
+      candidate.preference,
+      rules,
+    )
 
     // No candidate is at fault, so whatever `rate` refuses here is wrong with the exam itself. That
     // never happens in `make_list`, which has called `check_exam` first.

@@ -41,18 +41,8 @@ proof fn denominator_ignores_order(a: [Part], b: [Part]) {
   }
 }
 
-// Whether the weights have the same values, and the scores count as the same.
-spec fn count_alike(a: [Part], b: [Part]) -> Bool {
-  a.size == b.size and every at in 0..a.size { counts_alike(a[at], b[at]) }
-}
-
-spec fn counts_alike(a: Part, b: Part) -> Bool {
-  a.score.units * b.out_of() == b.score.units * a.out_of()
-    and a.weight.numerator * b.weight.denominator == b.weight.numerator * a.weight.denominator
-}
-
 proof fn ratings_agree(a: [Part], b: [Part], preference: Points, rules: Rules) {
-  require count_alike(a, b)
+  require papers.differ_only_in_spelling_scale_and_maximums(a, b)
   claim if rate(a, preference, rules) returns rating and rate(b, preference, rules) returns other {
     rating == other
   }
@@ -74,7 +64,7 @@ proof fn ratings_agree(a: [Part], b: [Part], preference: Points, rules: Rules) {
 }
 
 proof fn scores_agree(a: [Part], b: [Part], common_a: Int, common_b: Int) {
-  require count_alike(a, b),
+  require papers.differ_only_in_spelling_scale_and_maximums(a, b),
     denominators.is_marks_denominator(a, common_a),
     denominators.is_marks_denominator(b, common_b)
   decreases a.size
@@ -92,7 +82,9 @@ proof fn scores_agree(a: [Part], b: [Part], common_a: Int, common_b: Int) {
 }
 
 proof fn parts_agree(a: Part, b: Part, common_a: Int, common_b: Int) {
-  require counts_alike(a, b), common_a >= 1, common_b >= 1, a.suits(common_a), b.suits(common_b)
+  require a.score.units * b.out_of() == b.score.units * a.out_of()
+  require a.weight.numerator * b.weight.denominator == b.weight.numerator * a.weight.denominator
+  require common_a >= 1, common_b >= 1, a.suits(common_a), b.suits(common_b)
   claim a.score.units * a.mark_over(common_a) * common_b
     == b.score.units * b.mark_over(common_b) * common_a
 
@@ -124,7 +116,7 @@ proof fn equal_quotients(x: ExactPoints, y: ExactPoints, a: Int, b: Int, c: Int,
 }
 
 proof fn weights_ignore_spelling(a: [Part], b: [Part], whole_a: Int, whole_b: Int) {
-  require is_same_exam(a, b)
+  require papers.differ_only_in_spelling(a, b)
   require denominators.is_weights_denominator(a, whole_a),
     denominators.is_weights_denominator(b, whole_b)
   decreases a.size
@@ -218,7 +210,7 @@ proof fn quotient_is_between(
 }
 
 proof fn score_sum_keeps_order(a: [Part], b: [Part], common: Int) {
-  require common >= 1, is_no_better(a, b)
+  require common >= 1, papers.differ_only_in_raised_scores_and_maximums(a, b)
   claim sums.score_sum(a, common) <= sums.score_sum(b, common)
 }
 
@@ -229,13 +221,13 @@ proof fn unaugmented_keeps_order(
   points_b: Points,
   rules: Rules,
 ) {
-  require is_no_better(a, b)
+  require papers.differ_only_in_raised_scores_and_maximums(a, b)
   claim if rate(a, points_a, rules) returns low and rate(b, points_b, rules) returns high {
     low.unaugmented.dividend() * high.unaugmented.divisor
       <= high.unaugmented.dividend() * low.unaugmented.divisor
   }
 
-  rescoring.denominator_ignores_scores(a, b)
+  papers.denominator_ignores_scores(a, b)
   if rate(a, points_a, rules) returns low
       and rate(b, points_b, rules) returns high
       and denominators.marks_denominator(a) is some(common) {

@@ -30,7 +30,8 @@ proof fn best_sum_is_highest(best: [Part], parts: [Part], common: Int, ceiling: 
 }
 
 proof fn a_pass_keeps_the_mark_in_reach(a: [Part], b: [Part], preference: Points, rules: Rules) {
-  require is_no_better(a, b), ratings.are_within_maximums(b, rules.ceiling)
+  require papers.differ_only_in_raised_scores_and_maximums(a, b),
+    ratings.are_within_maximums(b, rules.ceiling)
   claim if rate(a, preference, rules) returns rating
       and rating.passed
       and denominators.marks_denominator(a) is some(common) {
@@ -74,7 +75,7 @@ proof fn full_marks_are_highest(parts: [Part], common: Int, ceiling: Points) {
 proof fn reach_ignores_spelling(a: [Part], b: [Part], common_a: Int, common_b: Int, rules: Rules) {
   spec passing_mark = rules.passing_mark.units
 
-  require is_same_exam(a, b),
+  require papers.differ_only_in_spelling(a, b),
     denominators.is_marks_denominator(a, common_a),
     denominators.is_marks_denominator(b, common_b)
 

@@ -2,7 +2,10 @@
 // in laws/, by subject. This module is only for proofs.
 
 part laws/accepted, laws/refused, laws/one_rating, laws/two_ratings, laws/lists
-part proofs/improving, proofs/laws, proofs/reaching, proofs/reordering
+
+// The lemmas that only the laws use.
+part proofs/laws/bounding, proofs/laws/improving, proofs/laws/raising, proofs/laws/reaching
+part proofs/laws/reordering_candidates, proofs/laws/reordering_parts, proofs/laws/respelling
 
 must be proved
 

@@ -1,16 +1,6 @@
-import ./ratings { Points, Rounding, Total, Weight }
-
-const usual = Rules {
-  passing_mark: 70,
-  ceiling: 100,
-  rounding: Rounding { places: 2, mode: :half_up },
-}
-
-// A written test and an oral.
-const exam = [ExamPart { weight: Weight(2, 3) }, ExamPart { weight: Weight(1, 3) }]
-
-fn sat(id: Str, scores: [Points], preference: Points = 0) -> Candidate {
-  Candidate { id, preference, scores }
+import ./ratings { Rounding, Total, Weight }
+import ./tests/helpers {
+  in_points, list_row, ranks, sat, up_to_ten, usual, with_maximums, with_totals, words_of,
 }
 
 const nine: List<Candidate> = [
@@ -28,73 +18,66 @@ const nine: List<Candidate> = [
 const with_faults: List<Candidate> =
   nine + [sat("K", [650, 60]), sat("J", [80]), sat("A", [90, 900])]
 
-fn ranks(entries: [Entry]) -> Text { entries.map(entry => "{entry.rank} {entry.id}").join(", ") }
-
-fn summary(id: Str, rating: Rating) -> Text {
-  "{id} {rating.unaugmented} {usual.rounding.format(rating.augmented)}"
-}
-
-// Starts from the mistake, so that the words are checked against what really caused them.
-fn refusal(tie_breaks: [TieBreak], candidates: [Candidate], rules: Rules) -> Text {
-  _ = make_list(exam, tie_breaks, candidates, rules) catch problem { return "{problem}" }
-  "not refused"
-}
-
 test "equal final ratings share a rank, and whoever failed has none" {
-  list = make_list(exam, [], nine, usual)
+  list = make_list(in_points, [], nine, usual)
   expect ranks(list.ranked) == "1 G, 1 H, 1 I, 4 A, 4 B, 4 C, 4 D, 8 F"
-  expect list.failed.map(one => summary(one.id, one.rating)) == ["E 69.996666... 70.00"]
-  expect make_list(exam, [], nine.reversed(), usual) == list
+  expect list.failed.map(one => list_row(one.id, one.rating)) == ["E 69.996666... 70.00"]
+  expect make_list(in_points, [], nine.reversed(), usual) == list
 }
 
 test "each entry has the candidate's own rating" {
-  expect make_list(exam, [], nine, usual).ranked.map(entry => summary(entry.id, entry.rating)) == [
-    "G 99 100.00",
-    "H 95 100.00",
-    "I 98 100.00",
-    "A 90 90.00",
-    "B 85 90.00",
-    "C 90 90.00",
-    "D 89.996666... 90.00",
-    "F 70 70.00",
-  ]
+  expect make_list(in_points, [], nine, usual).ranked.map(entry => list_row(entry.id, entry.rating))
+    == [
+      "G 99 100.00",
+      "H 95 100.00",
+      "I 98 100.00",
+      "A 90 90.00",
+      "B 85 90.00",
+      "C 90 90.00",
+      "D 89.996666... 90.00",
+      "F 70 70.00",
+    ]
 }
 
 test "ties are broken in the order stated" {
   given = each(nine, nine.reversed())
-  expect ranks(make_list(exam, [:preference, :unaugmented], given, usual).ranked)
+  expect ranks(make_list(in_points, [:preference, :unaugmented], given, usual).ranked)
     == "1 I, 2 G, 3 H, 4 B, 5 A, 5 C, 7 D, 8 F"
 
-  expect ranks(make_list(exam, [:unaugmented, :score(0)], given, usual).ranked)
+  expect ranks(make_list(in_points, [:unaugmented, :score(0)], given, usual).ranked)
     == "1 G, 2 I, 3 H, 4 C, 5 A, 6 D, 7 B, 8 F"
 }
 
 test "a third of a millionth breaks a tie, and equal sums of different scores don't" {
   three = [sat("B9", [80, 80]), sat("B10", [80.000001, 79.999998]), sat("Z", [80, 80.000001])]
-  list = make_list(exam, [:unaugmented], three, usual)
+  list = make_list(in_points, [:unaugmented], three, usual)
   expect ranks(list.ranked) == "1 Z, 2 B10, 2 B9"
   expect list.ranked.all(entry => entry.rating.augmented == 80)
 }
 
 test "several parts may be picked, even twice or with no weight" {
-  parts = [ExamPart { weight: Weight(0, 1) }, exam[0], exam[1]]
+  parts = [ExamPart { weight: Weight(0, 1) }, in_points[0], in_points[1]]
   given = [sat("A", [1, 80, 80]), sat("B", [2, 80, 80]), sat("C", [0, 79, 82])]
   list = make_list(parts, [:score(2), :score(2), :score(0)], given, usual)
   expect ranks(list.ranked) == "1 C, 2 B, 3 A"
 }
 
 test "with no passes the list is empty, and those who failed are in order of identifier" {
-  list =
-    make_list(exam, [], [sat("B9", [69, 69], 10), sat("C", [60, 60]), sat("B10", [0, 0])], usual)
+  list = make_list(
+    in_points,
+    [],
+    [sat("B9", [69, 69], 10), sat("C", [60, 60]), sat("B10", [0, 0])],
+    usual,
+  )
   expect list.ranked.is_empty()
   expect list.failed.map(one => one.id) == ["B10", "B9", "C"]
 }
 
 test "with no candidates the list is empty, but the exam is still checked" {
-  list = make_list(exam, [], [], usual)
+  list = make_list(in_points, [], [], usual)
   expect list.ranked.is_empty() and list.failed.is_empty()
   expect list.certify(3, []).is_empty()
-  expect make_list([exam[1], exam[1]], [], [], usual) fails :exam(:weights_below_one)
+  expect make_list([in_points[1], in_points[1]], [], [], usual) fails :exam(:weights_below_one)
 }
 
 test "a refusal names everyone at fault, each with their first reason" {
@@ -105,26 +88,27 @@ test "a refusal names everyone at fault, each with their first reason" {
     Fault { id: "K", reason: :score_above_maximum },
   ]
 
-  expect make_list(exam, [], given, usual) fails ListProblem.candidates_at_fault(faults)
+  expect make_list(in_points, [], given, usual) fails ListProblem.candidates_at_fault(faults)
 }
 
 test "the exam's problem comes first, then a tie-break's, and then the candidates'" {
   rules = Rules { ..usual, passing_mark: 700 }
-  expect make_list(exam, [], with_faults, rules) fails :exam(:mark_above_ceiling)
-  expect make_list(exam, [:score(2)], with_faults, rules) fails :exam(:mark_above_ceiling)
-  expect make_list(exam, [:score(2)], with_faults, usual) fails :no_such_part
+  expect make_list(in_points, [], with_faults, rules) fails :exam(:mark_above_ceiling)
+  expect make_list(in_points, [:score(2)], with_faults, rules) fails :exam(:mark_above_ceiling)
+  expect make_list(in_points, [:score(2)], with_faults, usual) fails :no_such_part
 }
 
 test "a tie-break can't pick a missing part, even if it would never be needed" {
   at = each(Int.min_value(), -1, 2, Int.max_value())
-  expect make_list(exam, [:score(0), :score(at)], [], usual) fails :no_such_part
+  expect make_list(in_points, [:score(0), :score(at)], [], usual) fails :no_such_part
 }
 
 test "a list's refusal says what was wrong" {
-  expect refusal([], [], Rules { ..usual, passing_mark: 700 })
+  expect words_of(() => make_list(in_points, [], [], Rules { ..usual, passing_mark: 700 }))
     == "the passing mark is above the ceiling"
-  expect refusal([:score(2)], [], usual) == "a tie-break picks a part that the exam doesn't have"
-  expect refusal([], with_faults, usual).split_text("; ").list() == [
+  expect words_of(() => make_list(in_points, [:score(2)], [], usual))
+    == "a tie-break picks a part that the exam doesn't have"
+  expect words_of(() => make_list(in_points, [], with_faults, usual)).split_text("; ").list() == [
     `candidate "A": the identifier is used more than once`,
     `candidate "J": the number of scores isn't the number of parts`,
     `candidate "K": a score is above its part's maximum or total, or above the ceiling if the part states neither`,
@@ -132,7 +116,6 @@ test "a list's refusal says what was wrong" {
 }
 
 test "too many preference points are a fault, and the last reason for one" {
-  rules = Rules { ..usual, preference_limit: :at_most(10) }
   right: List<Candidate> = [sat("A", [96, 96]), sat("B", [90, 90], 5)]
   given = right + [sat("C", [70, 70], 50), sat("D", [650, 60], 50)]
   faults: List<Fault> = [
@@ -140,20 +123,15 @@ test "too many preference points are a fault, and the last reason for one" {
     Fault { id: "D", reason: :score_above_maximum },
   ]
 
-  expect make_list(exam, [], given, rules) fails ListProblem.candidates_at_fault(faults)
-  expect refusal([], given[..3], rules)
+  expect make_list(in_points, [], given, up_to_ten) fails ListProblem.candidates_at_fault(faults)
+  expect words_of(() => make_list(in_points, [], given[..3], up_to_ten))
     == `candidate "C": the preference points are above the stated limit or the ceiling`
 
-  list = make_list(exam, [], right + [sat("C", [70, 70], 5)], rules)
+  list = make_list(in_points, [], right + [sat("C", [70, 70], 5)], up_to_ten)
   expect ranks(list.ranked) == "1 A, 2 B, 3 C"
-  expect list.ranked.map(entry => summary(entry.id, entry.rating))
+  expect list.ranked.map(entry => list_row(entry.id, entry.rating))
     == ["A 96 96.00", "B 90 95.00", "C 70 75.00"]
 }
-
-const with_totals = [
-  ExamPart { weight: Weight(2, 3), marked: :out_of(80) },
-  ExamPart { weight: Weight(1, 3), marked: :out_of(25) },
-]
 
 const as_marked: List<Candidate> = [
   sat("A", [60, 21]),
@@ -165,9 +143,9 @@ const as_marked: List<Candidate> = [
 test "a list is made from scores as they were marked" {
   list = make_list(with_totals, [:unaugmented, :score(0)], as_marked, usual)
   expect ranks(list.ranked) == "1 B, 2 A, 3 C"
-  expect list.ranked.map(entry => summary(entry.id, entry.rating))
+  expect list.ranked.map(entry => list_row(entry.id, entry.rating))
     == ["B 78 78.00", "A 78 78.00", "C 73 78.00"]
-  expect list.failed.map(one => summary(one.id, one.rating)) == ["D 66.666666... 66.67"]
+  expect list.failed.map(one => list_row(one.id, one.rating)) == ["D 66.666666... 66.67"]
 }
 
 test "a score above its part's total is a fault, and one that's only above the ceiling isn't" {
@@ -180,7 +158,7 @@ test "a score above its part's total is a fault, and one that's only above the c
     usual,
   ) fails ListProblem.candidates_at_fault(faults)
 
-  mixed = [ExamPart { weight: Weight(2, 3), marked: :out_of(200) }, exam[1]]
+  mixed = [ExamPart { weight: Weight(2, 3), marked: :out_of(200) }, in_points[1]]
   expect make_list(mixed, [], [sat("A", [150, 84], 5)], usual).ranked[0].rating.augmented == 83
 }
 
@@ -195,10 +173,9 @@ test "a ceiling below 100 comes after the mark's problem, even with no candidate
 }
 
 test "a mark that's out of reach is the last of an exam's own problems, even with no candidates" {
-  limited = [ExamPart { ..exam[0], maximum: 80 }, ExamPart { ..exam[1], maximum: 25 }]
   given = each<List<Candidate>>([], [sat("A", [81, 21], 500)])
   tie_breaks = each<List<TieBreak>>([], [:score(2)])
-  expect make_list(limited, tie_breaks, given, usual) fails :exam(:mark_out_of_reach)
+  expect make_list(with_maximums, tie_breaks, given, usual) fails :exam(:mark_out_of_reach)
 }
 
 test "totals that are too varied are refused, even with no candidates" {
@@ -207,7 +184,9 @@ test "totals that are too varied are refused, even with no candidates" {
   expect make_list(varied, [], [], usual) fails :exam(:totals_too_varied)
 }
 
-fn by_preference() -> EligibleList { make_list(exam, [:preference, :unaugmented], nine, usual) }
+fn by_preference() -> EligibleList {
+  make_list(in_points, [:preference, :unaugmented], nine, usual)
+}
 
 test "a certificate never splits a tie, and stops where the list does" {
   list = by_preference()
@@ -237,28 +216,26 @@ test "a number below 1 is refused first" {
   expect by_preference().certify(number, []) fails :number_below_one
 }
 
-fn certificate_refusal(number: Int, unavailable: [Text]) -> Text {
-  _ = by_preference().certify(number, unavailable) catch problem { return "{problem}" }
-  "not refused"
-}
-
 test "a certificate's refusal says what was wrong" {
-  expect certificate_refusal(0, []) == "the number of names is below 1"
-  expect certificate_refusal(3, ["i", "I ", ""])
+  expect words_of(() => by_preference().certify(0, [])) == "the number of names is below 1"
+  expect words_of(() => by_preference().certify(3, ["i", "I ", ""]))
     == `given as unavailable, but not on the list: "", "I ", "i"`
 }
 
 test "a refusal gives the codes of an identifier's characters past U+007E" {
-  expect certificate_refusal(3, ["\u{feff}A"]).ends_with("\"\u{feff}A\" (with U+FEFF)")
-  expect certificate_refusal(3, ["A\u{a0}\u{1f600}"]).ends_with(`" (with U+00A0 U+1F600)`)
-  expect certificate_refusal(3, ["Q"]).ends_with(`"Q"`)
-  expect certificate_refusal(3, ["~", "A\u{7f}"]).ends_with(`" (with U+007F), "~"`)
-  expect refusal([], [sat("Jos\u{e9}", [80])], usual)
+  expect words_of(() => by_preference().certify(3, ["\u{feff}A"]))
+    .ends_with("\"\u{feff}A\" (with U+FEFF)")
+  expect words_of(() => by_preference().certify(3, ["A\u{a0}\u{1f600}"]))
+    .ends_with(`" (with U+00A0 U+1F600)`)
+  expect words_of(() => by_preference().certify(3, ["Q"])).ends_with(`"Q"`)
+  expect words_of(() => by_preference().certify(3, ["~", "A\u{7f}"]))
+    .ends_with(`" (with U+007F), "~"`)
+  expect words_of(() => make_list(in_points, [], [sat("Jos\u{e9}", [80])], usual))
     == "candidate \"Jos\u{e9}\" (with U+00E9): the number of scores isn't the number of parts"
 }
 
 test "those who are held to the ceiling tie, unless a tie-break tells them apart" {
-  extra_credit = exam.map(part => ExamPart { ..part, maximum: 110 })
+  extra_credit = in_points.map(part => ExamPart { ..part, maximum: 110 })
   three = [sat("A", [105, 105]), sat("B", [102, 102], 5), sat("C", [95, 95], 10)]
   list = make_list(extra_credit, [], three, usual)
   expect list.ranked.all(entry => entry.rating.augmented == 100)
@@ -272,7 +249,7 @@ test "those who are held to the ceiling tie, unless a tie-break tells them apart
 test "whoever failed is off the list, even with the same final rating as those on it" {
   rules = Rules { ..usual, passing_mark: 69.5, rounding: Rounding { places: 0, mode: :down } }
   three = [sat("A", [69.5, 69.5]), sat("B", [69.4, 69.4], 10), sat("C", [69.9, 69.9])]
-  list = make_list(exam, [], three, rules)
+  list = make_list(in_points, [], three, rules)
   expect ranks(list.ranked) == "1 A, 1 C"
   expect list.ranked.all(entry => entry.rating.augmented == 69)
   expect list.failed.map(one => one.id) == ["B"] and list.failed[0].rating.augmented == 69

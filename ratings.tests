@@ -1,23 +1,12 @@
+import ./tests/helpers {
+  equal_parts, in_points, scored, summary, up_to_ten, usual, with_maximums, with_totals,
+}
+
 test "points are read exactly, or not at all" {
   expect read_points("87.25") == 87.25
   expect read_points("0.000001") == 0.000001
   expect read_points("9223372036854.775807") == Points.units(Int.max_value())
   expect read_points(each("", "high", "-1", "0.0000001", "9223372036854.775808")) is none
-}
-
-const usual = Rules {
-  passing_mark: 70,
-  ceiling: 100,
-  rounding: Rounding { places: 2, mode: :half_up },
-}
-
-fn equal_parts(scores: [Points]) -> List<Part> {
-  scores.map(score => Part { score, weight: Weight(1, scores.size) })
-}
-
-fn summary(rating: Rating) -> Text {
-  outcome = if rating.passed { "passed" } else { "failed" }
-  "{rating.unaugmented} {outcome}, +{rating.points_applied}, {ExactPoints.of(rating.augmented)}"
 }
 
 test "a candidate who passes gets their points" {
@@ -208,15 +197,8 @@ test "denominators are refused as they're written, even if they would reduce" {
   expect rate(halves, 5, usual) fails :denominator_too_large
 }
 
-fn written_and_oral(written: Points, oral: Points) -> List<Part> {
-  [
-    Part { score: written, weight: Weight(2, 3), marked: :out_of(80) },
-    Part { score: oral, weight: Weight(1, 3), marked: :out_of(25) },
-  ]
-}
-
 test "a score counts as its percentage of the total" {
-  var parts = written_and_oral(60, 21)
+  var parts = scored(with_totals, [60, 21])
   rating = rate(parts, 5, usual)
   expect summary(rating) == "78 passed, +5, 83"
   expect usual.rounding.format(rating.augmented) == "83.00"
@@ -226,8 +208,9 @@ test "a score counts as its percentage of the total" {
 }
 
 test "a fraction of a mark counts, and can decide a pass" {
-  expect summary(rate(written_and_oral(56, 17.5), 10, usual)) == "70 passed, +10, 80"
-  expect summary(rate(written_and_oral(55.5, 17.5), 10, usual)) == "69.583333... failed, +0, 69.58"
+  expect summary(rate(scored(with_totals, [56, 17.5]), 10, usual)) == "70 passed, +10, 80"
+  expect summary(rate(scored(with_totals, [55.5, 17.5]), 10, usual))
+    == "69.583333... failed, +0, 69.58"
 }
 
 test "a percentage isn't rounded" {
@@ -247,18 +230,18 @@ test "a percentage isn't rounded" {
 test "a total takes the ceiling's place, in its own part only" {
   written = Part { score: 150, weight: Weight(2, 3), marked: :out_of(200) }
   oral = Part { score: 84, weight: Weight(1, 3) }
-  expect rate([written, oral], 5, usual) == rate(written_and_oral(60, 21), 5, usual)
+  expect rate([written, oral], 5, usual) == rate(scored(with_totals, [60, 21]), 5, usual)
   expect rate([written, Part { ..oral, score: 101 }], 5, usual) fails :score_above_maximum
 }
 
 test "full marks count as 100, whatever the ceiling is" {
-  full = written_and_oral(80, 25)
+  full = scored(with_totals, [80, 25])
   expect summary(rate(full, 5, usual)) == "100 passed, +0, 100"
   expect summary(rate(full, 5, Rules { ..usual, ceiling: 110 })) == "100 passed, +5, 105"
 }
 
 test "the lower of a part's total and its maximum applies" {
-  var parts = written_and_oral(each(80.000001, 80.5, Points.units(Int.max_value())), 21)
+  var parts = scored(with_totals, [each(80.000001, 80.5, Points.units(Int.max_value())), 21])
   parts[0].maximum = each<Points?>(none, 90, Points.units(Int.max_value()))
   expect rate(parts, 5, usual) fails :score_above_maximum
 
@@ -266,12 +249,12 @@ test "the lower of a part's total and its maximum applies" {
   expect rate(parts, 5, usual) fails :score_above_maximum
 
   parts[0].maximum = 60
-  expect rate(parts, 5, usual) == rate(written_and_oral(60, 21), 5, usual)
+  expect rate(parts, 5, usual) == rate(scored(with_totals, [60, 21]), 5, usual)
 }
 
 test "a part with no weight still has its total as a maximum" {
   unweighted = Part { score: 11, weight: Weight(0, 1), marked: :out_of(10) }
-  expect rate(written_and_oral(60, 21) + [unweighted], 5, usual) fails :score_above_maximum
+  expect rate(scored(with_totals, [60, 21]) + [unweighted], 5, usual) fails :score_above_maximum
 }
 
 test "the smallest and largest totals are rated" {
@@ -292,62 +275,59 @@ test "a ceiling below 100 is refused if any part states a total, even one with n
 }
 
 test "a ceiling below 100 comes after the mark's problem, and before the score's" {
-  parts = written_and_oral(81, 21)
+  parts = scored(with_totals, [81, 21])
   expect rate(parts, 0, Rules { ..usual, ceiling: 99 }) fails :ceiling_below_full_marks
   expect rate(parts, 0, Rules { ..usual, ceiling: 10 }) fails :mark_above_ceiling
   expect rate(parts[..1], 0, Rules { ..usual, ceiling: 99 }) fails :weights_below_one
 }
 
-// A written test and an oral, with no maximums or totals.
-fn in_points(written: Points, oral: Points) -> List<Part> {
-  [Part { score: written, weight: Weight(2, 3) }, Part { score: oral, weight: Weight(1, 3) }]
-}
-
-const up_to_ten = Rules { ..usual, preference_limit: :at_most(10) }
-
 test "preference points may equal the limit, and any more are refused, even with a fail" {
-  expect summary(rate(in_points(70, 70), 10, up_to_ten)) == "70 passed, +10, 80"
-  expect rate(in_points(70, 70), each(10.000001, 50), up_to_ten) fails :preference_above_limit
-  expect rate(in_points(60, 60), 50, up_to_ten) fails :preference_above_limit
+  expect summary(rate(scored(in_points, [70, 70]), 10, up_to_ten)) == "70 passed, +10, 80"
+  expect rate(
+    scored(in_points, [70, 70]),
+    each(10.000001, 50),
+    up_to_ten,
+  ) fails :preference_above_limit
+  expect rate(scored(in_points, [60, 60]), 50, up_to_ten) fails :preference_above_limit
 }
 
 test "the ceiling limits preference points, if no lower limit is stated" {
   rules = each(usual, Rules { ..usual, preference_limit: :at_most(200) })
-  expect summary(rate(in_points(70, 70), 100, rules)) == "70 passed, +30, 100"
-  expect rate(in_points(70, 70), each(100.000001, 500), rules) fails :preference_above_limit
+  expect summary(rate(scored(in_points, [70, 70]), 100, rules)) == "70 passed, +30, 100"
+  expect rate(
+    scored(in_points, [70, 70]),
+    each(100.000001, 500),
+    rules,
+  ) fails :preference_above_limit
 }
 
 test "a limit of 0 allows no preference points" {
   rules = Rules { ..usual, preference_limit: :at_most(0) }
-  expect summary(rate(in_points(70, 70), 0, rules)) == "70 passed, +0, 70"
-  expect rate(in_points(70, 70), 5, rules) fails :preference_above_limit
+  expect summary(rate(scored(in_points, [70, 70]), 0, rules)) == "70 passed, +0, 70"
+  expect rate(scored(in_points, [70, 70]), 5, rules) fails :preference_above_limit
 }
 
 test "the preference points' problem comes last, after the score's" {
-  expect rate(in_points(650, 60), 50, up_to_ten) fails :score_above_maximum
-}
-
-// The totals were given as maximums, so the highest rating is 61.666666...
-fn with_maximums(written: Points, oral: Points) -> List<Part> {
-  [
-    Part { score: written, weight: Weight(2, 3), maximum: 80 },
-    Part { score: oral, weight: Weight(1, 3), maximum: 25 },
-  ]
+  expect rate(scored(in_points, [650, 60]), 50, up_to_ten) fails :score_above_maximum
 }
 
 test "an exam that nobody could pass is refused, before a score or preference points are" {
-  expect rate(with_maximums(each(60, 81), 21), each(0, 500), usual) fails :mark_out_of_reach
+  expect rate(
+    scored(with_maximums, [each(60, 81), 21]),
+    each(0, 500),
+    usual,
+  ) fails :mark_out_of_reach
 }
 
 test "the mark is compared with the exact highest rating" {
-  best = with_maximums(80, 25)
+  best = scored(with_maximums, [80, 25])
   expect summary(rate(best, 5, Rules { ..usual, passing_mark: 61.666666 }))
     == "61.666666... passed, +5, 66.67"
   expect rate(best, 5, Rules { ..usual, passing_mark: 61.666667 }) fails :mark_out_of_reach
 }
 
 test "full marks reach a mark of 100, and no higher one, whatever the ceiling is" {
-  full = written_and_oral(80, 25)
+  full = scored(with_totals, [80, 25])
   rules = Rules { ..usual, passing_mark: 100, ceiling: 110 }
   expect summary(rate(full, 5, rules)) == "100 passed, +5, 105"
   expect rate(full, 5, Rules { ..rules, passing_mark: 100.000001 }) fails :mark_out_of_reach
@@ -355,7 +335,7 @@ test "full marks reach a mark of 100, and no higher one, whatever the ceiling is
 }
 
 test "maximums below the totals can put the mark out of reach, which comes after a low ceiling" {
-  var parts = written_and_oral(80, 25)
+  var parts = scored(with_totals, [80, 25])
   parts[0].maximum = 40
   parts[1].maximum = 10
   expect rate(parts, 5, usual) fails :mark_out_of_reach
@@ -363,7 +343,7 @@ test "maximums below the totals can put the mark out of reach, which comes after
 }
 
 test "a missing total isn't noticed if the mark is still within reach" {
-  parts = [written_and_oral(60, 21)[0], with_maximums(60, 21)[1]]
+  parts = [scored(with_totals, [60, 21])[0], scored(with_maximums, [60, 21])[1]]
   expect summary(rate(parts, 5, usual)) == "57 failed, +0, 57"
   expect rate(parts, 5, Rules { ..usual, passing_mark: 75 }) succeeds
   expect rate(parts, 5, Rules { ..usual, passing_mark: 75.000001 }) fails :mark_out_of_reach
@@ -379,9 +359,9 @@ test "extra credit counts toward reaching the mark, and a part with no weight do
 
 test "half to even goes by the exact rating with its points" {
   rules = Rules { ..usual, rounding: Rounding { places: 2, mode: :half_even } }
-  expect rate(in_points(84.125, 84.125), 5, rules).augmented == 89.12
-  expect rate(in_points(84.125, 84.125), 5.01, rules).augmented == 89.14
-  expect rate(in_points(84.125, 84.125001), 5, rules).augmented == 89.13
+  expect rate(scored(in_points, [84.125, 84.125]), 5, rules).augmented == 89.12
+  expect rate(scored(in_points, [84.125, 84.125]), 5.01, rules).augmented == 89.14
+  expect rate(scored(in_points, [84.125, 84.125001]), 5, rules).augmented == 89.13
 }
 
 test "totals that are too varied come after the weights' sum, and before every later problem" {
@@ -396,8 +376,8 @@ test "totals that are too varied come after the weights' sum, and before every l
 
 test "a mark and a ceiling of 0 pass a blank paper, and accept nothing more" {
   rules = Rules { ..usual, passing_mark: 0, ceiling: 0 }
-  rating = rate(in_points(0, 0), 0, rules)
+  rating = rate(scored(in_points, [0, 0]), 0, rules)
   expect rating.passed and rules.rounding.format(rating.augmented) == "0.00"
-  expect rate(in_points(0, 0), 0.000001, rules) fails :preference_above_limit
-  expect rate(in_points(0.000001, 0), 0, rules) fails :score_above_maximum
+  expect rate(scored(in_points, [0, 0]), 0.000001, rules) fails :preference_above_limit
+  expect rate(scored(in_points, [0.000001, 0]), 0, rules) fails :score_above_maximum
 }

@@ -1,14 +1,6 @@
-import ./ratings { Rounding }
-
-const usual = Rules {
-  passing_mark: 70,
-  ceiling: 100,
-  rounding: Rounding { places: 2, mode: :half_up },
-}
+import ./tests/helpers { sat, usual, words_of }
 
 const halves = [ExamPart { weight: Weight(1, 2) }, ExamPart { weight: Weight(1, 2), maximum: 110 }]
-
-fn sat(id: Str, scores: [Points]) -> Candidate { Candidate { id, preference: 5, scores } }
 
 fn faults_of(candidates: [Candidate]) -> List<(Text, Reason)> {
   _ = rate_all(halves, candidates, usual) catch :candidates_at_fault(faults) {
@@ -19,7 +11,7 @@ fn faults_of(candidates: [Candidate]) -> List<(Text, Reason)> {
 }
 
 test "each candidate gets the rating that they'd get alone" {
-  [rated] = rate_all(halves, [sat("A", [80, 105])], usual) else panic("one was given")
+  [rated] = rate_all(halves, [sat("A", [80, 105], 5)], usual) else panic("one was given")
   alone = [
     Part { score: 80, weight: Weight(1, 2) },
     Part { score: 105, weight: Weight(1, 2), maximum: 110 },
@@ -80,14 +72,9 @@ test "an exam is refused as a rating is, and in the same order" {
 }
 
 test "a refusal's words show an identifier that's blank, or has a line break" {
-  _ = rate_all(halves, [sat("A\n", [80]), sat("", [80])], usual) catch problem {
-    expect "{problem}".split(';').list() == [
-      `candidate "": the number of scores isn't the number of parts`,
-      ` candidate "A\n": the number of scores isn't the number of parts`,
-    ]
-
-    return
-  }
-
-  expect false
+  words = words_of(() => rate_all(halves, [sat("A\n", [80]), sat("", [80])], usual))
+  expect words.split(';').list() == [
+    `candidate "": the number of scores isn't the number of parts`,
+    ` candidate "A\n": the number of scores isn't the number of parts`,
+  ]
 }

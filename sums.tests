@@ -1,6 +1,6 @@
 import ./ratings { Rounding, Rules, Total, Weight }
 
-fn scored(score: Points, numerator: Int, denominator: Int) -> Part {
+fn part_with(score: Points, numerator: Int, denominator: Int) -> Part {
   Part { score, weight: Weight(numerator, denominator) }
 }
 
@@ -11,27 +11,32 @@ fn sum_of(parts: [Part]) -> ExactPoints {
 }
 
 test "each score counts by its weight" {
-  sum = sum_of([scored(80, 1, 2), scored(90.5, 30, 100), scored(70, 1, 5), scored(9, 0, 1)])
+  sum = sum_of([
+    part_with(80, 1, 2),
+    part_with(90.5, 30, 100),
+    part_with(70, 1, 5),
+    part_with(9, 0, 1),
+  ])
   expect sum == ExactPoints.of(81.15)
 }
 
 test "thirds lose nothing" {
-  expect sum_of(List.filled(3, scored(70, 1, 3))) == ExactPoints.of(70)
-  expect "{sum_of([scored(70, 2, 3), scored(80, 1, 3)])}" == "73.333333..."
+  expect sum_of(List.filled(3, part_with(70, 1, 3))) == ExactPoints.of(70)
+  expect "{sum_of([part_with(70, 2, 3), part_with(80, 1, 3)])}" == "73.333333..."
 }
 
 test "the weights have to add up to exactly 1" {
   expect sum_of([]) fails :weights_below_one
-  expect sum_of(List.filled(3, scored(70, 33, 100))) fails :weights_below_one
-  expect sum_of(List.filled(3, scored(70, 34, 100))) fails :weights_above_one
+  expect sum_of(List.filled(3, part_with(70, 33, 100))) fails :weights_below_one
+  expect sum_of(List.filled(3, part_with(70, 34, 100))) fails :weights_above_one
 }
 
 test "the largest scores and denominators don't overflow" {
   most = Int.max_value()
   top = Points.units(most)
-  expect sum_of([scored(top, 1, most), scored(top, most - 1, most)]) == ExactPoints.of(top)
-  expect sum_of(List.filled(9, scored(top, most, most))) fails :weights_above_one
-  expect sum_of([scored(1, 1, most), scored(1, 1, 2)]) fails :denominator_too_large
+  expect sum_of([part_with(top, 1, most), part_with(top, most - 1, most)]) == ExactPoints.of(top)
+  expect sum_of(List.filled(9, part_with(top, most, most))) fails :weights_above_one
+  expect sum_of([part_with(1, 1, most), part_with(1, 1, 2)]) fails :denominator_too_large
 }
 
 fn at_full_marks(total: Total, numerator: Int, denominator: Int) -> Part {
@@ -52,7 +57,7 @@ test "totals are refused only if what their marks are worth needs too large a de
   four = [999_983, 999_979, 999_961, 999_959].map(total => at_full_marks(total, 1, 4))
   expect sum_of(four) fails :totals_too_varied
   expect sum_of(four.map(part => Part { ..part, score: 0 })) fails :totals_too_varied
-  expect sum_of(four + [scored(0, 1, 4)]) fails :weights_above_one
+  expect sum_of(four + [part_with(0, 1, 4)]) fails :weights_above_one
 }
 
 test "twelve parts with ordinary totals can be too varied" {
@@ -65,5 +70,5 @@ test "totals with the largest denominators don't overflow" {
   expect sum_of([at_full_marks(1, 1, most), at_full_marks(1, most - 1, most)])
     == ExactPoints.of(100)
   expect sum_of([at_full_marks(1_000_000, most, most)]) == ExactPoints.of(100)
-  expect sum_of([at_full_marks(80, 1, most), scored(0, most - 1, most)]) fails :totals_too_varied
+  expect sum_of([at_full_marks(80, 1, most), part_with(0, most - 1, most)]) fails :totals_too_varied
 }

@@ -2,7 +2,10 @@
 
 import eligible { Candidate, ExamPart }
 import json
-import ratings { ExactPoints, Part, Points, Problem, Rounding, Rules, Total, Weight, read_points }
+import ratings {
+  ExactPoints, Part, Points, Problem, Rounding, Rules, Total, Weight, rate, read_points,
+}
+import ./helpers { sat, usual, words_of }
 
 fn places_in(printed: Str) -> Int { (printed.cut('.').1 else "").size }
 
@@ -45,12 +48,6 @@ test "an amount that ends within six places prints in full, with no padding" (
   expect not printed.has('.') or not (printed.ends_with("0") or printed.ends_with("."))
 }
 
-const usual = Rules {
-  passing_mark: 70,
-  ceiling: 100,
-  rounding: Rounding { places: 2, mode: :half_up },
-}
-
 test "an amount that's a hair off the mark doesn't print as the mark" {
   denominator = each(2, 3, 1000, Int.max_value())
   (score, expected) = each((Points(69.999999), "69.999999..."), (Points(70.000001), "70.000000..."))
@@ -62,43 +59,37 @@ test "an amount that's a hair off the mark doesn't print as the mark" {
   expect "{ratings.rate(parts, 0, usual).unaugmented}" == expected
 }
 
-// Starts from the mistake, so that the words are checked against what really caused them.
-fn refusal(weights: [Weight], rules: Rules, preference: Points = 0) -> Text {
-  parts = weights.map(weight => Part { score: 80, weight })
-  _ = ratings.rate(parts, preference, rules) catch problem { return "{problem}" }
-  "not refused"
-}
+fn weighted(weights: [Weight]) -> List<Part> { weights.map(weight => Part { score: 80, weight }) }
 
 test "a refusal says what was wrong" {
-  expect refusal([Weight(99, 100)], usual) == "the weights add up to less than 1"
-  expect refusal([Weight(1, 1), Weight(1, 100)], usual) == "the weights add up to more than 1"
-  expect refusal([Weight(1, 2), Weight(1, Int.max_value())], usual)
+  expect words_of(() => rate(weighted([Weight(99, 100)]), 0, usual))
+    == "the weights add up to less than 1"
+  expect words_of(() => rate(weighted([Weight(1, 1), Weight(1, 100)]), 0, usual))
+    == "the weights add up to more than 1"
+  expect words_of(() => rate(weighted([Weight(1, 2), Weight(1, Int.max_value())]), 0, usual))
     == "the weights have no common denominator below 2^63"
-  expect refusal([Weight(1, 1)], Rules { ..usual, ceiling: 99.995 })
+  expect words_of(() => rate(weighted([Weight(1, 1)]), 0, Rules { ..usual, ceiling: 99.995 }))
     == "the ceiling has more decimal places than the rounding rule keeps"
-  expect refusal([Weight(1, 1)], Rules { ..usual, passing_mark: 700 })
+  expect words_of(() => rate(weighted([Weight(1, 1)]), 0, Rules { ..usual, passing_mark: 700 }))
     == "the passing mark is above the ceiling"
-  expect refusal([Weight(1, 1)], Rules { ..usual, ceiling: 79 })
+  expect words_of(() => rate(weighted([Weight(1, 1)]), 0, Rules { ..usual, ceiling: 79 }))
     == "a score is above its part's maximum or total, or above the ceiling if the part states neither"
-  expect refusal([Weight(1, 1)], usual, 500)
+  expect words_of(() => rate(weighted([Weight(1, 1)]), 500, usual))
     == "the preference points are above the stated limit or the ceiling"
 }
 
-fn refusal_out_of(totals: [Total], rules: Rules) -> Text {
-  weight = Weight(1, totals.size)
-  parts = totals.map(total => Part { score: 80, weight, marked: :out_of(total) })
-  _ = ratings.rate(parts, 0, rules) catch problem { return "{problem}" }
-  "not refused"
+fn out_of(totals: [Total]) -> List<Part> {
+  totals.map(total => Part { score: 80, weight: Weight(1, totals.size), marked: :out_of(total) })
 }
 
 test "a refusal that comes of a total says what was wrong" {
-  expect refusal_out_of([79], usual)
+  expect words_of(() => rate(out_of([79]), 0, usual))
     == "a score is above its part's maximum or total, or above the ceiling if the part states neither"
-  expect refusal_out_of([80], Rules { ..usual, ceiling: 99 })
+  expect words_of(() => rate(out_of([80]), 0, Rules { ..usual, ceiling: 99 }))
     == "the ceiling is below 100, which full marks count as in a part that states a total"
-  expect refusal_out_of([80], Rules { ..usual, passing_mark: 700, ceiling: 1000 })
+  expect words_of(() => rate(out_of([80]), 0, Rules { ..usual, passing_mark: 700, ceiling: 1000 }))
     == "nobody could pass, even with every score at its part's maximum"
-  expect refusal_out_of([999_983, 999_979, 999_961, 999_959], usual)
+  expect words_of(() => rate(out_of([999_983, 999_979, 999_961, 999_959]), 0, usual))
     == "the totals are too varied: what their marks are worth has no common denominator below 2^63"
 }
 
@@ -109,24 +100,15 @@ test "no two problems have the same words" {
 // The words of each refusal that can name this identifier.
 fn refusals_naming(id: Str) -> List<Text> {
   exam = [ExamPart { weight: Weight(1, 1) }]
-  one = Candidate { id, preference: 0, scores: [80] }
   at_fault: List<List<Candidate>> = [
-    [one, one],
-    [Candidate { ..one, scores: [] }],
-    [Candidate { ..one, scores: [800] }],
-    [Candidate { ..one, preference: 500 }],
+    [sat(id, [80]), sat(id, [80])],
+    [sat(id, [])],
+    [sat(id, [800])],
+    [sat(id, [80], 500)],
   ]
 
-  var words = List<Text>()
-  for candidates in at_fault {
-    _ = eligible.make_list(exam, [], candidates, usual) catch problem { words.push("{problem}") }
-  }
-
-  _ = eligible.make_list(exam, [], [], usual).certify(1, [id]) catch problem {
-    words.push("{problem}")
-  }
-
-  words
+  at_fault.map(candidates => words_of(() => eligible.make_list(exam, [], candidates, usual)))
+    + [words_of(() => eligible.make_list(exam, [], [], usual).certify(1, [id]))]
 }
 
 // Reads the codes that follow an identifier back into its characters.
@@ -149,9 +131,7 @@ test "whatever an identifier has past U+007E can be read from any refusal that n
   var id = ""
   for character in characters { id.push_char(character) }
 
-  all_words = refusals_naming(id)
-  expect all_words.size == 5
-  for words in all_words {
+  for words in refusals_naming(id) {
     expect characters_after(json.quote(id), words) == characters.filter(one => Int(one) > 0x7e)
   }
 }

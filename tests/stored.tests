@@ -3,6 +3,7 @@
 import eligible { Candidate, ExamPart, TieBreak }
 import json { Json }
 import ratings { Rules }
+import ./helpers { ranks }
 
 data Stored { rules: Rules }
 
@@ -60,10 +61,10 @@ const kept = concat([
 test "a list is made again from what an office has kept" {
   sitting = json.decode_strict<Sitting>(kept)
   list = eligible.make_list(sitting.exam, sitting.tie_breaks, sitting.candidates, sitting.rules)
-  expect list.ranked.map(entry => "{entry.rank} {entry.id}") == ["1 C", "2 B", "3 A"]
+  expect ranks(list.ranked) == "1 C, 2 B, 3 A"
   expect list.ranked.all(entry => entry.rating.augmented == 78)
   expect list.failed.map(one => one.id) == ["D"] and list.failed[0].rating.augmented == 66.67
-  expect list.certify(1, ["C"]).map(entry => "{entry.rank} {entry.id}") == ["2 B"]
+  expect ranks(list.certify(1, ["C"])) == "2 B"
 }
 
 test "a limit under the wrong name is dropped, unless it's read strictly" {

@@ -1,0 +1,65 @@
+// The rules, exams and helpers that more than one file of tests uses.
+
+import eligible { Candidate, Entry, ExamPart }
+import ratings { ExactPoints, Part, Points, Rating, Rounding, Rules, Weight }
+
+pub const usual = Rules {
+  passing_mark: 70,
+  ceiling: 100,
+  rounding: Rounding { places: 2, mode: :half_up },
+}
+
+pub const up_to_ten = Rules { ..usual, preference_limit: :at_most(10) }
+
+// A written test and an oral, with no maximums or totals.
+pub const in_points = [ExamPart { weight: Weight(2, 3) }, ExamPart { weight: Weight(1, 3) }]
+
+pub const with_totals = [
+  ExamPart { ..in_points[0], marked: :out_of(80) },
+  ExamPart { ..in_points[1], marked: :out_of(25) },
+]
+
+// Those totals were given as maximums, so the highest rating is 61.666666...
+pub const with_maximums = [
+  ExamPart { ..in_points[0], maximum: 80 },
+  ExamPart { ..in_points[1], maximum: 25 },
+]
+
+// The exam's parts with these scores, as `rate` takes them.
+pub fn scored(exam: [ExamPart], scores: [Points]) -> List<Part> {
+  List.filled_by(exam.size, at => Part {
+    score: scores[at],
+    weight: exam[at].weight,
+    maximum: exam[at].maximum,
+    marked: exam[at].marked,
+  })
+}
+
+pub fn equal_parts(scores: [Points]) -> List<Part> {
+  scores.map(score => Part { score, weight: Weight(1, scores.size) })
+}
+
+pub fn sat(id: Str, scores: [Points], preference: Points = 0) -> Candidate {
+  Candidate { id, preference, scores }
+}
+
+// All of a rating, as in "98 passed, +2, 100".
+pub fn summary(rating: Rating) -> Text {
+  outcome = if rating.passed { "passed" } else { "failed" }
+  "{rating.unaugmented} {outcome}, +{rating.points_applied}, {ExactPoints.of(rating.augmented)}"
+}
+
+// A candidate with their unaugmented and final ratings, as in "B 85 90.00".
+pub fn list_row(id: Str, rating: Rating) -> Text {
+  "{id} {rating.unaugmented} {usual.rounding.format(rating.augmented)}"
+}
+
+pub fn ranks(entries: [Entry]) -> Text {
+  entries.map(entry => "{entry.rank} {entry.id}").join(", ")
+}
+
+// Starts from the mistake, so that a refusal's words are checked against what really caused them.
+pub fn words_of<T, E: Shown>(mistake: fn() -> T fails E) -> Text {
+  _ = mistake() catch refusal { return "{refusal}" }
+  "not refused"
+}

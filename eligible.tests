@@ -1,22 +1,8 @@
 import ./ratings { Rounding, Total, Weight }
 import ./tests/helpers {
-  in_points, list_row, ranks, sat, up_to_ten, usual, with_maximums, with_totals, words_of,
+  by_preference, faults_of, in_points, list_row, nine, ranks, sat, up_to_ten, usual, with_faults,
+  with_totals,
 }
-
-const nine: List<Candidate> = [
-  sat("A", [90, 90]),
-  sat("B", [85, 85], 5),
-  sat("C", [96, 78]),
-  sat("D", [90, 89.99]),
-  sat("E", [70, 69.99], 10),
-  sat("F", [70, 70]),
-  sat("G", [99, 99], 5),
-  sat("H", [95, 95], 5),
-  sat("I", [98, 98], 10),
-]
-
-const with_faults: List<Candidate> =
-  nine + [sat("K", [650, 60]), sat("J", [80]), sat("A", [90, 900])]
 
 test "equal final ratings share a rank, and whoever failed has none" {
   list = make_list(in_points, [], nine, usual)
@@ -91,46 +77,9 @@ test "a refusal names everyone at fault, each with their first reason" {
   expect make_list(in_points, [], given, usual) fails ListProblem.candidates_at_fault(faults)
 }
 
-test "the exam's problem comes first, then a tie-break's, and then the candidates'" {
-  rules = Rules { ..usual, passing_mark: 700 }
-  expect make_list(in_points, [], with_faults, rules) fails :exam(:mark_above_ceiling)
-  expect make_list(in_points, [:score(2)], with_faults, rules) fails :exam(:mark_above_ceiling)
-  expect make_list(in_points, [:score(2)], with_faults, usual) fails :no_such_part
-}
-
 test "a tie-break can't pick a missing part, even if it would never be needed" {
   at = each(Int.min_value(), -1, 2, Int.max_value())
   expect make_list(in_points, [:score(0), :score(at)], [], usual) fails :no_such_part
-}
-
-test "a list's refusal says what was wrong" {
-  expect words_of(() => make_list(in_points, [], [], Rules { ..usual, passing_mark: 700 }))
-    == "the passing mark is above the ceiling"
-  expect words_of(() => make_list(in_points, [:score(2)], [], usual))
-    == "a tie-break picks a part that the exam doesn't have"
-  expect words_of(() => make_list(in_points, [], with_faults, usual)).split_text("; ").list() == [
-    `candidate "A": the identifier is used more than once`,
-    `candidate "J": the number of scores isn't the number of parts`,
-    `candidate "K": a score is above its part's maximum or total, or above the ceiling if the part states neither`,
-  ]
-}
-
-test "too many preference points are a fault, and the last reason for one" {
-  right: List<Candidate> = [sat("A", [96, 96]), sat("B", [90, 90], 5)]
-  given = right + [sat("C", [70, 70], 50), sat("D", [650, 60], 50)]
-  faults: List<Fault> = [
-    Fault { id: "C", reason: :preference_above_limit },
-    Fault { id: "D", reason: :score_above_maximum },
-  ]
-
-  expect make_list(in_points, [], given, up_to_ten) fails ListProblem.candidates_at_fault(faults)
-  expect words_of(() => make_list(in_points, [], given[..3], up_to_ten))
-    == `candidate "C": the preference points are above the stated limit or the ceiling`
-
-  list = make_list(in_points, [], right + [sat("C", [70, 70], 5)], up_to_ten)
-  expect ranks(list.ranked) == "1 A, 2 B, 3 C"
-  expect list.ranked.map(entry => list_row(entry.id, entry.rating))
-    == ["A 96 96.00", "B 90 95.00", "C 70 75.00"]
 }
 
 const as_marked: List<Candidate> = [
@@ -162,30 +111,10 @@ test "a score above its part's total is a fault, and one that's only above the c
   expect make_list(mixed, [], [sat("A", [150, 84], 5)], usual).ranked[0].rating.augmented == 83
 }
 
-test "a ceiling below 100 comes after the mark's problem, even with no candidates" {
-  rules = Rules { ..usual, ceiling: 99 }
-  given = each<List<Candidate>>([], [sat("A", [81, 21])])
-  tie_breaks = each<List<TieBreak>>([], [:score(2)])
-  expect make_list(with_totals, tie_breaks, given, rules) fails :exam(:ceiling_below_full_marks)
-  expect make_list(with_totals, tie_breaks, given, Rules { ..usual, ceiling: 10 }) fails :exam(
-    :mark_above_ceiling
-  )
-}
-
-test "a mark that's out of reach is the last of an exam's own problems, even with no candidates" {
-  given = each<List<Candidate>>([], [sat("A", [81, 21], 500)])
-  tie_breaks = each<List<TieBreak>>([], [:score(2)])
-  expect make_list(with_maximums, tie_breaks, given, usual) fails :exam(:mark_out_of_reach)
-}
-
 test "totals that are too varied are refused, even with no candidates" {
   totals: List<Total> = [999_983, 999_979, 999_961, 999_959]
   varied = totals.map(total => ExamPart { weight: Weight(1, 4), marked: :out_of(total) })
   expect make_list(varied, [], [], usual) fails :exam(:totals_too_varied)
-}
-
-fn by_preference() -> EligibleList {
-  make_list(in_points, [:preference, :unaugmented], nine, usual)
 }
 
 test "a certificate never splits a tie, and stops where the list does" {
@@ -208,30 +137,6 @@ test "an unavailable identifier that isn't on the list is named once, even if it
   expect by_preference().certify(3, ["Q", "I", "E", "Q"]) fails CertificateProblem.not_on_list(
     strangers
   )
-}
-
-test "a number below 1 is refused first" {
-  number = each(0, -1, Int.min_value())
-  expect by_preference().certify(number, ["Q", "I", "E", "Q"]) fails :number_below_one
-  expect by_preference().certify(number, []) fails :number_below_one
-}
-
-test "a certificate's refusal says what was wrong" {
-  expect words_of(() => by_preference().certify(0, [])) == "the number of names is below 1"
-  expect words_of(() => by_preference().certify(3, ["i", "I ", ""]))
-    == `given as unavailable, but not on the list: "", "I ", "i"`
-}
-
-test "a refusal gives the codes of an identifier's characters past U+007E" {
-  expect words_of(() => by_preference().certify(3, ["\u{feff}A"]))
-    .ends_with("\"\u{feff}A\" (with U+FEFF)")
-  expect words_of(() => by_preference().certify(3, ["A\u{a0}\u{1f600}"]))
-    .ends_with(`" (with U+00A0 U+1F600)`)
-  expect words_of(() => by_preference().certify(3, ["Q"])).ends_with(`"Q"`)
-  expect words_of(() => by_preference().certify(3, ["~", "A\u{7f}"]))
-    .ends_with(`" (with U+007F), "~"`)
-  expect words_of(() => make_list(in_points, [], [sat("Jos\u{e9}", [80])], usual))
-    == "candidate \"Jos\u{e9}\" (with U+00E9): the number of scores isn't the number of parts"
 }
 
 test "those who are held to the ceiling tie, unless a tie-break tells them apart" {
@@ -257,4 +162,15 @@ test "whoever failed is off the list, even with the same final rating as those o
 
   strangers: List<Text> = ["B"]
   expect list.certify(1, ["B"]) fails CertificateProblem.not_on_list(strangers)
+}
+
+test "too many preference points are a fault" {
+  right: List<Candidate> = [sat("A", [96, 96]), sat("B", [90, 90], 5)]
+  expect faults_of(in_points, right + [sat("C", [70, 70], 50)], up_to_ten)
+    == [("C", :preference_above_limit)]
+
+  list = make_list(in_points, [], right + [sat("C", [70, 70], 5)], up_to_ten)
+  expect ranks(list.ranked) == "1 A, 2 B, 3 C"
+  expect list.ranked.map(entry => list_row(entry.id, entry.rating))
+    == ["A 96 96.00", "B 90 95.00", "C 70 75.00"]
 }

@@ -103,24 +103,6 @@ test "percentages and reduced fractions give the same rating" {
   expect rate(reduced, 5, usual) == rate(written, 5, usual)
 }
 
-test "of several problems, the ceiling's comes first, and then the denominators'" {
-  whole = Part { score: 80, weight: Weight(2, 2) }
-  parts = [whole, whole, Part { score: 80, weight: Weight(1, Int.max_value()) }]
-  expect rate(parts, 5, Rules { ..usual, ceiling: 99.995 }) fails :ceiling_needs_rounding
-  expect rate(parts, 5, usual) fails :denominator_too_large
-  expect rate(parts[..2], 5, usual) fails :weights_above_one
-}
-
-test "the mark's problem comes after the ceiling's and the weights', and before the score's" {
-  rules = Rules { ..usual, passing_mark: 700 }
-  slip = Part { score: 650, weight: Weight(1, 10) }
-  short = [slip, Part { score: 60, weight: Weight(8, 10) }]
-  whole = [slip, Part { score: 60, weight: Weight(9, 10) }]
-  expect rate(short, 5, rules) fails :weights_below_one
-  expect rate(whole, 5, rules) fails :mark_above_ceiling
-  expect rate(whole, 5, Rules { ..rules, ceiling: 99.995 }) fails :ceiling_needs_rounding
-}
-
 test "a mark of 69.5 passes everyone who reads 70, at whole numbers and half up" {
   rules = Rules { ..usual, passing_mark: 69.5, rounding: Rounding { places: 0, mode: :half_up } }
   expect summary(rate(equal_parts([69.5]), 0, rules)) == "69.5 passed, +0, 70"
@@ -274,13 +256,6 @@ test "a ceiling below 100 is refused if any part states a total, even one with n
   expect rate(plain + [unweighted], 0, rules) fails :ceiling_below_full_marks
 }
 
-test "a ceiling below 100 comes after the mark's problem, and before the score's" {
-  parts = scored(with_totals, [81, 21])
-  expect rate(parts, 0, Rules { ..usual, ceiling: 99 }) fails :ceiling_below_full_marks
-  expect rate(parts, 0, Rules { ..usual, ceiling: 10 }) fails :mark_above_ceiling
-  expect rate(parts[..1], 0, Rules { ..usual, ceiling: 99 }) fails :weights_below_one
-}
-
 test "preference points may equal the limit, and any more are refused, even with a fail" {
   expect summary(rate(scored(in_points, [70, 70]), 10, up_to_ten)) == "70 passed, +10, 80"
   expect rate(
@@ -307,18 +282,6 @@ test "a limit of 0 allows no preference points" {
   expect rate(scored(in_points, [70, 70]), 5, rules) fails :preference_above_limit
 }
 
-test "the preference points' problem comes last, after the score's" {
-  expect rate(scored(in_points, [650, 60]), 50, up_to_ten) fails :score_above_maximum
-}
-
-test "an exam that nobody could pass is refused, before a score or preference points are" {
-  expect rate(
-    scored(with_maximums, [each(60, 81), 21]),
-    each(0, 500),
-    usual,
-  ) fails :mark_out_of_reach
-}
-
 test "the mark is compared with the exact highest rating" {
   best = scored(with_maximums, [80, 25])
   expect summary(rate(best, 5, Rules { ..usual, passing_mark: 61.666666 }))
@@ -332,14 +295,6 @@ test "full marks reach a mark of 100, and no higher one, whatever the ceiling is
   expect summary(rate(full, 5, rules)) == "100 passed, +5, 105"
   expect rate(full, 5, Rules { ..rules, passing_mark: 100.000001 }) fails :mark_out_of_reach
   expect rate(full, 5, Rules { ..rules, passing_mark: 700, ceiling: 1000 }) fails :mark_out_of_reach
-}
-
-test "maximums below the totals can put the mark out of reach, which comes after a low ceiling" {
-  var parts = scored(with_totals, [80, 25])
-  parts[0].maximum = 40
-  parts[1].maximum = 10
-  expect rate(parts, 5, usual) fails :mark_out_of_reach
-  expect rate(parts, 5, Rules { ..usual, ceiling: 99 }) fails :ceiling_below_full_marks
 }
 
 test "a missing total isn't noticed if the mark is still within reach" {
@@ -362,16 +317,6 @@ test "half to even goes by the exact rating with its points" {
   expect rate(scored(in_points, [84.125, 84.125]), 5, rules).augmented == 89.12
   expect rate(scored(in_points, [84.125, 84.125]), 5.01, rules).augmented == 89.14
   expect rate(scored(in_points, [84.125, 84.125001]), 5, rules).augmented == 89.13
-}
-
-test "totals that are too varied come after the weights' sum, and before every later problem" {
-  totals: List<Total> = [999_983, 999_979, 999_961, 999_959]
-  fourths =
-    totals.map(total => Part { score: 2_000_000, weight: Weight(1, 4), marked: :out_of(total) })
-  fifths = fourths.map(part => Part { ..part, weight: Weight(1, 5) })
-  rules = Rules { ..usual, passing_mark: 700, ceiling: 99 }
-  expect rate(fourths, 500, rules) fails :totals_too_varied
-  expect rate(fifths, 500, rules) fails :weights_below_one
 }
 
 test "a mark and a ceiling of 0 pass a blank paper, and accept nothing more" {

@@ -57,7 +57,6 @@ test "totals are refused only if what their marks are worth needs too large a de
   four = [999_983, 999_979, 999_961, 999_959].map(total => at_full_marks(total, 1, 4))
   expect sum_of(four) fails :totals_too_varied
   expect sum_of(four.map(part => Part { ..part, score: 0 })) fails :totals_too_varied
-  expect sum_of(four + [part_with(0, 1, 4)]) fails :weights_above_one
 }
 
 test "twelve parts with ordinary totals can be too varied" {

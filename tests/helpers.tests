@@ -1,6 +1,6 @@
 // The rules, exams and helpers that more than one file of tests uses.
 
-import eligible { Candidate, Entry, ExamPart }
+import eligible { Candidate, EligibleList, Entry, ExamPart, Reason }
 import ratings { ExactPoints, Part, Points, Rating, Rounding, Rules, Weight }
 
 pub const usual = Rules {
@@ -41,6 +41,36 @@ pub fn equal_parts(scores: [Points]) -> List<Part> {
 
 pub fn sat(id: Str, scores: [Points], preference: Points = 0) -> Candidate {
   Candidate { id, preference, scores }
+}
+
+// Nine candidates for `in_points`, with ties of each kind. Only E fails.
+pub const nine: List<Candidate> = [
+  sat("A", [90, 90]),
+  sat("B", [85, 85], 5),
+  sat("C", [96, 78]),
+  sat("D", [90, 89.99]),
+  sat("E", [70, 69.99], 10),
+  sat("F", [70, 70]),
+  sat("G", [99, 99], 5),
+  sat("H", [95, 95], 5),
+  sat("I", [98, 98], 10),
+]
+
+// A, J and K are at fault, each for another reason.
+pub const with_faults: List<Candidate> =
+  nine + [sat("K", [650, 60]), sat("J", [80]), sat("A", [90, 900])]
+
+pub fn by_preference() -> EligibleList {
+  eligible.make_list(in_points, [:preference, :unaugmented], nine, usual)
+}
+
+// Why each identifier is at fault, or nothing if the list is made.
+pub fn faults_of(exam: [ExamPart], candidates: [Candidate], rules: Rules) -> List<(Text, Reason)> {
+  _ = eligible.make_list(exam, [], candidates, rules) catch :candidates_at_fault(faults) {
+    return faults.map(fault => (fault.id, fault.reason))
+  }
+
+  []
 }
 
 // All of a rating, as in "98 passed, +2, 100".

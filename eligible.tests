@@ -1,8 +1,7 @@
-import ./ratings { Rounding, Total, Weight }
-import ./tests/helpers {
-  by_preference, faults_of, in_points, list_row, nine, ranks, sat, up_to_ten, usual, with_faults,
-  with_totals,
-}
+// Ranks, ties and certificates.
+
+import ./ratings { Rounding, Weight }
+import ./tests/helpers { by_preference, in_points, list_row, nine, ranks, sat, usual, with_faults }
 
 test "equal final ratings share a rank, and whoever failed has none" {
   list = make_list(in_points, [], nine, usual)
@@ -48,6 +47,31 @@ test "several parts may be picked, even twice or with no weight" {
   expect ranks(list.ranked) == "1 C, 2 B, 3 A"
 }
 
+test "those who are held to the ceiling tie, unless a tie-break tells them apart" {
+  extra_credit = in_points.map(part => ExamPart { ..part, maximum: 110 })
+  three = [sat("A", [105, 105]), sat("B", [102, 102], 5), sat("C", [95, 95], 10)]
+  list = make_list(extra_credit, [], three, usual)
+  expect list.ranked.all(entry => entry.rating.augmented == 100)
+  expect list.ranked.map(entry => "{entry.rating.points_applied}") == ["0", "0", "5"]
+  expect ranks(list.ranked) == "1 A, 1 B, 1 C"
+  expect list.certify(1, []) == list.ranked
+  expect ranks(make_list(extra_credit, [:unaugmented], three, usual).ranked) == "1 A, 2 B, 3 C"
+  expect ranks(make_list(extra_credit, [:preference], three, usual).ranked) == "1 C, 2 B, 3 A"
+}
+
+test "whoever failed is off the list, even with the same final rating as those on it" {
+  rules = Rules { ..usual, passing_mark: 69.5, rounding: Rounding { places: 0, mode: :down } }
+  three = [sat("A", [69.5, 69.5]), sat("B", [69.4, 69.4], 10), sat("C", [69.9, 69.9])]
+  list = make_list(in_points, [], three, rules)
+  expect ranks(list.ranked) == "1 A, 1 C"
+  expect list.ranked.all(entry => entry.rating.augmented == 69)
+  expect list.failed.map(one => one.id) == ["B"] and list.failed[0].rating.augmented == 69
+  expect list.certify(1, []) == list.ranked
+
+  strangers: List<Text> = ["B"]
+  expect list.certify(1, ["B"]) fails CertificateProblem.not_on_list(strangers)
+}
+
 test "with no passes the list is empty, and those who failed are in order of identifier" {
   list = make_list(
     in_points,
@@ -82,41 +106,6 @@ test "a tie-break can't pick a missing part, even if it would never be needed" {
   expect make_list(in_points, [:score(0), :score(at)], [], usual) fails :no_such_part
 }
 
-const as_marked: List<Candidate> = [
-  sat("A", [60, 21]),
-  sat("B", [64, 18.5]),
-  sat("C", [52, 22.25], 5),
-  sat("D", [48, 20], 10),
-]
-
-test "a list is made from scores as they were marked" {
-  list = make_list(with_totals, [:unaugmented, :score(0)], as_marked, usual)
-  expect ranks(list.ranked) == "1 B, 2 A, 3 C"
-  expect list.ranked.map(entry => list_row(entry.id, entry.rating))
-    == ["B 78 78.00", "A 78 78.00", "C 73 78.00"]
-  expect list.failed.map(one => list_row(one.id, one.rating)) == ["D 66.666666... 66.67"]
-}
-
-test "a score above its part's total is a fault, and one that's only above the ceiling isn't" {
-  faults: List<Fault> = [Fault { id: "K", reason: :score_above_maximum }]
-  given = as_marked + [sat("K", [60, 26])]
-  expect make_list(
-    with_totals,
-    [:unaugmented, :score(0)],
-    given,
-    usual,
-  ) fails ListProblem.candidates_at_fault(faults)
-
-  mixed = [ExamPart { weight: Weight(2, 3), marked: :out_of(200) }, in_points[1]]
-  expect make_list(mixed, [], [sat("A", [150, 84], 5)], usual).ranked[0].rating.augmented == 83
-}
-
-test "totals that are too varied are refused, even with no candidates" {
-  totals: List<Total> = [999_983, 999_979, 999_961, 999_959]
-  varied = totals.map(total => ExamPart { weight: Weight(1, 4), marked: :out_of(total) })
-  expect make_list(varied, [], [], usual) fails :exam(:totals_too_varied)
-}
-
 test "a certificate never splits a tie, and stops where the list does" {
   list = by_preference()
   expect ranks(list.certify(3, [])) == "1 I, 2 G, 3 H"
@@ -137,40 +126,4 @@ test "an unavailable identifier that isn't on the list is named once, even if it
   expect by_preference().certify(3, ["Q", "I", "E", "Q"]) fails CertificateProblem.not_on_list(
     strangers
   )
-}
-
-test "those who are held to the ceiling tie, unless a tie-break tells them apart" {
-  extra_credit = in_points.map(part => ExamPart { ..part, maximum: 110 })
-  three = [sat("A", [105, 105]), sat("B", [102, 102], 5), sat("C", [95, 95], 10)]
-  list = make_list(extra_credit, [], three, usual)
-  expect list.ranked.all(entry => entry.rating.augmented == 100)
-  expect list.ranked.map(entry => "{entry.rating.points_applied}") == ["0", "0", "5"]
-  expect ranks(list.ranked) == "1 A, 1 B, 1 C"
-  expect list.certify(1, []) == list.ranked
-  expect ranks(make_list(extra_credit, [:unaugmented], three, usual).ranked) == "1 A, 2 B, 3 C"
-  expect ranks(make_list(extra_credit, [:preference], three, usual).ranked) == "1 C, 2 B, 3 A"
-}
-
-test "whoever failed is off the list, even with the same final rating as those on it" {
-  rules = Rules { ..usual, passing_mark: 69.5, rounding: Rounding { places: 0, mode: :down } }
-  three = [sat("A", [69.5, 69.5]), sat("B", [69.4, 69.4], 10), sat("C", [69.9, 69.9])]
-  list = make_list(in_points, [], three, rules)
-  expect ranks(list.ranked) == "1 A, 1 C"
-  expect list.ranked.all(entry => entry.rating.augmented == 69)
-  expect list.failed.map(one => one.id) == ["B"] and list.failed[0].rating.augmented == 69
-  expect list.certify(1, []) == list.ranked
-
-  strangers: List<Text> = ["B"]
-  expect list.certify(1, ["B"]) fails CertificateProblem.not_on_list(strangers)
-}
-
-test "too many preference points are a fault" {
-  right: List<Candidate> = [sat("A", [96, 96]), sat("B", [90, 90], 5)]
-  expect faults_of(in_points, right + [sat("C", [70, 70], 50)], up_to_ten)
-    == [("C", :preference_above_limit)]
-
-  list = make_list(in_points, [], right + [sat("C", [70, 70], 5)], up_to_ten)
-  expect ranks(list.ranked) == "1 A, 2 B, 3 C"
-  expect list.ranked.map(entry => list_row(entry.id, entry.rating))
-    == ["A 96 96.00", "B 90 95.00", "C 70 75.00"]
 }

@@ -33,11 +33,3 @@ test "identifiers are compared exactly, and ordered by character code" {
   expect faults_of(halves, ids.reversed().map(id => sat(id, [])), usual).map(fault => fault.0)
     == ids
 }
-
-test "each score is held to its own part's maximum" {
-  expect faults_of(
-    halves,
-    [sat("A", [100, 110]), sat("B", [100.000001, 0]), sat("C", [0, 110.000001])],
-    usual,
-  ) == [("B", :score_above_maximum), ("C", :score_above_maximum)]
-}

@@ -27,11 +27,3 @@ test "less than a millionth breaks a tie" {
   expect round(just_over, rule, 100) == 84.3
   expect round(just_under, rule, 100) == 84.2
 }
-
-test "a rating prints with the rule's places, and loses no digit" {
-  expect Rounding { places: 2, mode: :half_up }.format(88.3) == "88.30"
-  expect Rounding { places: 2, mode: :half_up }.format(0) == "0.00"
-  expect Rounding { places: 0, mode: :half_up }.format(100) == "100"
-  expect Rounding { places: 6, mode: :half_up }.format(0.05) == "0.050000"
-  expect Rounding { places: 1, mode: :half_up }.format(88.375) == "88.375"
-}

@@ -73,6 +73,13 @@ pub fn faults_of(exam: [ExamPart], candidates: [Candidate], rules: Rules) -> Lis
   []
 }
 
+// The unaugmented rating, under rules that refuse nothing themselves.
+pub fn sum_of(parts: [Part]) -> ExactPoints {
+  rounding = Rounding { places: 6, mode: :down }
+  rules = Rules { passing_mark: 0, ceiling: Points.units(Int.max_value()), rounding }
+  ratings.rate(parts, 0, rules).unaugmented
+}
+
 // All of a rating, as in "98 passed, +2, 100".
 pub fn summary(rating: Rating) -> Text {
   outcome = if rating.passed { "passed" } else { "failed" }

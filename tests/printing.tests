@@ -5,6 +5,14 @@ import ./helpers { usual }
 
 fn places_in(printed: Str) -> Int { (printed.cut('.').1 else "").size }
 
+test "a rating prints with the rule's places, and loses no digit" {
+  expect Rounding { places: 2, mode: :half_up }.format(88.3) == "88.30"
+  expect Rounding { places: 2, mode: :half_up }.format(0) == "0.00"
+  expect Rounding { places: 0, mode: :half_up }.format(100) == "100"
+  expect Rounding { places: 6, mode: :half_up }.format(0.05) == "0.050000"
+  expect Rounding { places: 1, mode: :half_up }.format(88.375) == "88.375"
+}
+
 test "every rule pads a rating to its own number of places" {
   rule = Rounding { places: each(0..=6), mode: each(Round.all) }
   whole = ["80", "80.0", "80.00", "80.000", "80.0000", "80.00000", "80.000000"]

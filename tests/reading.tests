@@ -32,6 +32,13 @@ fn model(text: Str) -> Points? {
 
 fn expect_model(text: Str) { expect (text, read_points(text)) == (text, model(text)) }
 
+test "points are read exactly, or not at all" {
+  expect read_points("87.25") == 87.25
+  expect read_points("0.000001") == 0.000001
+  expect read_points("9223372036854.775807") == Points.units(Int.max_value())
+  expect read_points(each("", "high", "-1", "0.0000001", "9223372036854.775808")) is none
+}
+
 test "a number isn't cut short at a comma, or at anything else" {
   expect read_points(each("87,5", "87,", "1,000", "87.5,", "87 5", "87.5.1", "87%", "87½")) is none
   expect read_points(each(" 87", "87 ", "87\n", "1_000", "175/2", "0x10", "８７", "nan")) is none

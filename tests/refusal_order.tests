@@ -54,11 +54,8 @@ test "maximums below the totals can put the mark out of reach, which comes after
 }
 
 test "an exam that nobody could pass is refused, before a score or preference points are" {
-  expect rate(
-    scored(with_maximums, [each(60, 81), 21]),
-    each(0, 500),
-    usual,
-  ) fails :mark_out_of_reach
+  parts = scored(with_maximums, [each(60, 81), 21])
+  expect rate(parts, each(0, 500), usual) fails :mark_out_of_reach
 }
 
 test "the preference points' problem comes last, after the score's" {

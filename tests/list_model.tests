@@ -1,4 +1,5 @@
-// Compares lists and certificates with the ticket's words, worked by counting and with no sorting.
+// Compares lists and certificates with README.md's rules for them, worked by counting and with no
+// sorting.
 
 import eligible {
   Candidate, CertificateProblem, EligibleList, Entry, ExamPart, Fault, ListProblem, Reason,

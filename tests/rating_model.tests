@@ -1,4 +1,5 @@
-// Compares the package with the spec's words, worked in schoolbook fractions of any size.
+// Compares `rate` with the rules in SPEC.md and README.md, worked in schoolbook fractions of any
+// size.
 
 import big { Integer }
 import ratings { ExactPoints, Part, Points, PreferenceLimit, Rounding, Rules, Total, Weight }

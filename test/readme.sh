@@ -3,14 +3,7 @@
 # checks that each line of the released program prints what its comment says.
 set -eu
 
-package=$PWD
-work=$(mktemp -d)
-trap 'rm -rf "$work"' EXIT
-
-stet new "$work/user" tool empty >/dev/null
-cd "$work/user"
-rm -f src/*.tests
-stet add "$package" exams/ratings
+. test/support/new_caller.sh
 
 awk -v work="$work" '
   /^```$/ { file = "" }

@@ -38,7 +38,6 @@ pub fn add_weights(parts: [Part], whole: Int) -> (Int, Bool)? {
   var sum = 0, has_total = false
   for at, part in parts {
     invariant 0 <= sum <= whole and sum == weight_sum(parts[..at], whole)
-    invariant has_total == any earlier in parts[..at] { earlier.marked is :out_of(_) }
 
     share = part.weight.numerator * (whole / part.weight.denominator)
     if share > whole - sum { return none }

@@ -95,7 +95,6 @@ pub proof fn a_valid_exam_with_totals_is_rated(
   prove denominators.is_marks_denominator(parts, product)
   if denominators.marks_denominator(parts) is some(common) {
     full_marks_are_highest(parts, common, rules.ceiling)
-    mul_monotonic(rules.passing_mark.units, 100_000_000, common)
   }
 }
 

@@ -54,7 +54,6 @@ pub proof fn without_totals_nothing_is_scaled(parts: [Part], preference: Points,
     rate(parts, preference, rules) fails :denominator_too_large
   }
 
-  denominators.without_totals_denominators_agree(parts)
   if denominators.weights_denominator(parts) is some(whole) {
     sum_same(
       parts,

@@ -37,8 +37,6 @@ pub proof fn spelling_is_ignored(a: [Part], b: [Part], preference: Points, rules
     }
   }
 
-  denominators.without_totals_denominators_agree(b)
-
   if denominators.marks_denominator(a) is some(common_a)
       and denominators.marks_denominator(b) is some(common_b) {
     reach_ignores_spelling(a, b, common_a, common_b, rules)

@@ -21,7 +21,6 @@ proof fn rating_is_between(
       and denominators.weights_denominator(parts) is some(whole)
       and denominators.marks_denominator(parts) is some(common) {
     sums.score_sum_is_between(parts, lowest, highest, scale, common, whole)
-    prove lowest * common <= sums.score_sum(parts, common) * scale <= highest * common
     quotient_is_between(
       rating.unaugmented,
       sums.score_sum(parts, common),

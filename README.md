@@ -38,13 +38,13 @@ These hold for all inputs, assuming the claims of Stet's standard library, and t
 - A candidate passes exactly when that rating meets the mark. They then get all of their preference points that fit under the ceiling, and otherwise none.
 - The final rating is the unaugmented rating plus those points, held to the ceiling and rounded once by the stated rule. It's never above the ceiling. For someone who passed it's never below the mark, unless the mark has more places than the rounding keeps.
 - No rating or list is ever given from a score or preference points that are too high, against a mark above the ceiling, or for an exam that nobody could pass.
-- `rate`, `make_list` and `certify` fail in just the cases under [Refusals](#refusals), and never panic. A refusal names each identifier that's at fault once, and no other.
+- `rate`, `make_list` and `certify` fail in just the cases under [Refusals](#refusals), and never panic. A refusal holds each identifier that's at fault once, and no other.
 
 **Fairness**
 - The order in which parts or candidates are given changes no rating, list, certificate or refusal. Nor does the order of those unavailable, or giving one of them twice.
 - A weight of 30/100 never gives a different rating from 3/10, nor 30 out of 40 from 60 out of 80. But one way of writing an exam may be refused where another isn't.
 - Changing a maximum never changes a rating, so long as the score is still within it. But if nobody could then pass, a candidate who failed is refused instead.
-- Better scores up to their maximums, or more preference points up to the limit, never cost a pass, lower a final rating, worsen a rank, take someone off a certificate or get a list refused.
+- With all else the same, better scores up to their maximums, or more preference points up to the limit, never cost a pass, lower a final rating, worsen a rank, take someone off a certificate or get a list refused.
 
 **Lists and certificates**
 - Every candidate is given once, on the list if they passed and apart from it if they didn't, with just the rating that they'd get alone.

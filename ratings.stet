@@ -11,9 +11,9 @@ must not panic
 import decimal
 import ./denominators
 import ./exact
-import ./scoring
 import ./problem
 import ./rounding
+import ./scoring
 import ./sums
 
 pub type Millionths = exact.Millionths

@@ -78,8 +78,9 @@ pub fn Weight.of(numerator: Int, denominator: Int) -> Weight? {
   if is_share(numerator, denominator) { Weight { numerator, denominator } } else { none }
 }
 
-// The weight, as a numerator over a multiple of its own denominator.
-pub spec fn Weight.over(self, multiple: Int) -> Int { @numerator * (multiple / @denominator) }
+// The weight, as a numerator over a multiple of its own denominator, which may be `whole` too. The
+// parameter keeps its name because a caller may pass it by label.
+pub spec fn Weight.over(self, common: Int) -> Int { @numerator * (common / @denominator) }
 
 // A score counts as its percentage of this, which for a part with no total is the score itself.
 pub spec fn Part.out_of(self) -> Int {
